@@ -1,0 +1,31 @@
+import ./samples { Letter, generated_table, model_distance, table_of }
+
+fn look_alike(rows: [Str], a: Str, b: Str) -> Bool {
+  confusables = table_of(rows)
+  confusables.shape(a.char_list()) == confusables.shape(b.char_list())
+}
+
+expect look_alike(["l1"], "paypal", "paypa1")
+expect not look_alike(["l1"], "paypal", "paypai")
+expect not look_alike(["l1"], "paypal", "paypall")
+expect look_alike([], "paypal", "paypal") and not look_alike([], "l", "1")
+
+test "a later row can join two sets" { expect look_alike(["ab", "cd", "db"], "ac", "ca") }
+
+test "a capital in the table stands for its small letter" {
+  expect look_alike(["Il"], "mail", "mall")
+}
+
+test "the last code point can be in the table" {
+  expect look_alike(["a\u{10ffff}"], "a", "\u{10ffff}")
+}
+
+test "two letters have one shape just when rows link them" (rows: List<(Letter, Letter)>) {
+  confusables = generated_table(rows)
+  for a in Letter.all {
+    for b in Letter.all {
+      is_linked = model_distance(rows, a, b) is not none
+      expect (confusables.shape([a.char]) == confusables.shape([b.char])) == is_linked
+    }
+  }
+}

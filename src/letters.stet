@@ -1,0 +1,13 @@
+// Letter case, as domain names ignore it.
+import unicode
+
+// Returns the small letter that `letter` is the capital of, or else `letter` itself.
+//
+// Unicode's own case folding is too generous here. It takes the Kelvin sign for k and a final ς for
+// σ, and those are the very changes that the round trip has to notice.
+pub fn small(letter: Char) -> Char {
+  lower = unicode.lower_char(letter)
+  if unicode.upper_char(lower) == letter { lower } else { letter }
+}
+
+pub fn without_case(text: Str) -> List<Char> { text.char_list().map(small) }

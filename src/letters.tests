@@ -1,0 +1,10 @@
+expect without_case("PayPal-1.COM") == "paypal-1.com".char_list()
+expect without_case("BÜCHER.РФ") == "bücher.рф".char_list()
+
+test "a character that's more than another case of a letter is kept" {
+  kelvin_sign = '\u{212a}'
+  letter = each(kelvin_sign, 'ς', 'ß', 'ẞ', 'İ', 'ı', 'ſ')
+  expect small(letter) == letter
+}
+
+test "a small letter stays as it is" (letter: Char) { expect small(small(letter)) == small(letter) }

@@ -1,0 +1,43 @@
+// Helpers that the tests of several modules share.
+import ./confusables { Link, Table }
+
+// Makes a table from rows such as "l1". The first is on line 2, below the header.
+pub fn table_of(rows: [Str]) -> Table {
+  var links = List<Link>()
+  for index, row in rows {
+    [left, right] = row.char_list() else panic("a row has two letters")
+    links.push(Link { left, right, line: index + 2 })
+  }
+
+  Table(links)
+}
+
+// Generated tables and names use few letters, so that they often meet.
+pub table Letter | char: Char {
+  a              | 'a'
+  cyrillic_a     | 'а'
+  alpha          | 'α'
+  l              | 'l'
+  one            | '1'
+  i              | 'i'
+}
+
+pub fn generated_table(rows: [(Letter, Letter)]) -> Table {
+  texts = rows.map(((left, right)) => "{left.char}{right.char}")
+  table_of(texts.map(text => text[..]))
+}
+
+// A slow model with no union-find: how few rows lead from one letter to another, if any do.
+pub fn model_distance(rows: [(Letter, Letter)], from: Letter, to: Letter) -> Int? {
+  var reached: List<Letter> = [from]
+  for distance in 0..Letter.all.size {
+    if reached.has(to) { return distance }
+    before = copy reached
+    for (left, right) in rows {
+      if before.has(left) { reached.push_unique(right) }
+      if before.has(right) { reached.push_unique(left) }
+    }
+  }
+
+  none
+}
