@@ -13,8 +13,13 @@ pub fn Link.joins(self, a: Char, b: Char) -> Bool {
 // What a name reduces to: for each letter, the lowest code point that it can be mistaken for.
 pub type Shape = List<Size>
 
-// `roots` is indexed by code point, and ends at the highest one in the table.
-pub type Table { pub readonly links: List<Link>, roots: List<Size> }
+pub type Table {
+  pub readonly links: List<Link>,
+  roots: List<Size>,  // This is indexed by code point, and ends at the highest one in the table.
+  // This has a node for each of those code points, and an edge for each link.
+  network: graph.Network,
+  costs: List<u32>,  // Every link costs 1, so the cheapest chain is the shortest.
+}
   claim every link in @links {
     root(@roots, small(link.left)) == root(@roots, small(link.right))
   }
@@ -25,15 +30,64 @@ fn root(roots: [Size], letter: Char) -> Size { roots.get(Int(letter)) else Int(l
 pub fn Table.new(take links: List<Link>) -> Table {
   claim result.links == old links
 
-  var sets = graph.UnionFind.new(), end: Size = 0
+  var sets = graph.UnionFind.new(), edges = List<(Int, Int)>(), end: Size = 0
   for link in links {
     left = Int(small(link.left))
     right = Int(small(link.right))
     _ = sets.union(left, right)
+    edges.push((left, right))
     end = max(end, max(left, right) + 1)
   }
 
-  Table { links, roots: sets.labels(end) }
+  network = graph.Network.undirected(end, edges) else panic("a table has at most 2^30 rows")
+  Table { links, roots: sets.labels(end), network, costs: List.filled(edges.size, u32(1)) }
 }
 
 pub fn Table.shape(self, name: [Char]) -> Shape { name.map(letter => root(@roots, letter)) }
+
+// One step along a chain: `link` leads from the letter before it to `letter`.
+pub data Step { link: Link, letter: Char }
+
+// Whether `steps` lead from one letter to the other, using only rows of this table.
+pub spec fn Table.is_chain(self, from: Char, to: Char, steps: [Step]) -> Bool {
+  step = steps.last() else return from == to
+  before = steps[..steps.size - 1]
+  previous = if before.last() is some(earlier) { earlier.letter } else { from }
+  step.letter == to
+    and @links.has(step.link)
+    and step.link.joins(previous, to)
+    and @is_chain(from, previous, before)
+}
+
+// Letters that a chain links have the same shape, however long the chain is.
+pub proof fn chain_keeps_shape(confusables: Table, from: Char, to: Char, steps: [Step]) {
+  require confusables.is_chain(from, to, steps)
+  claim root(confusables.roots, from) == root(confusables.roots, to)
+}
+
+// Returns a shortest chain between two small letters, which have to have the same shape.
+pub fn Table.chain(self, from: Char, to: Char) -> List<Step> {
+  require root(@roots, from) == root(@roots, to)
+  claim @is_chain(from, to, result)
+
+  if from == to { return [] }
+  path = @network.shortest_path(Int(from), Int(to), @costs)
+    else panic("only rows of the table merge letters")
+
+  var steps = List<Step>(), reached = from
+  for edge in path.edges {
+    invariant @is_chain(from, reached, steps)
+
+    link = @links[edge]
+    letter = if small(link.left) == reached { small(link.right) } else { small(link.left) }
+    if not link.joins(reached, letter) {
+      panic("each row of a path begins where the last one ended")
+    }
+
+    steps.push(Step { link, letter })
+    reached = letter
+  }
+
+  if reached != to { panic("a path ends at its goal") }
+  steps
+}

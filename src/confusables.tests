@@ -29,3 +29,26 @@ test "two letters have one shape just when rows link them" (rows: List<(Letter, 
     }
   }
 }
+
+fn chain_text(rows: [Str], from: Char, to: Char) -> Text {
+  table_of(rows).chain(from, to).map(step => "{step.letter}{step.link.line}").join(" ")
+}
+
+expect chain_text(["ab", "cd", "db"], 'a', 'c') == "b2 d4 c3"
+expect chain_text(["ab", "cd", "db"], 'c', 'a') == "d3 b4 a2"
+expect chain_text(["Il", "l1"], 'i', '1') == "l2 13"
+expect chain_text([], 'a', 'a') == ""
+
+test "a chain takes a row that union-find didn't need, if that's shorter" {
+  expect chain_text(["ab", "bc", "cd", "da"], 'a', 'd') == "d5"
+}
+
+test "linked letters have a chain, and none is shorter" (rows: List<(Letter, Letter)>) {
+  confusables = generated_table(rows)
+  for a in Letter.all {
+    for b in Letter.all {
+      distance = model_distance(rows, a, b) else continue
+      expect confusables.chain(a.char, b.char).size == distance
+    }
+  }
+}
