@@ -1,4 +1,4 @@
-// Letter case, as domain names ignore it.
+// Letter case as domain names ignore it, and which characters can be seen.
 import unicode
 
 // Returns the small letter that `letter` is the capital of, or else `letter` itself.
@@ -11,3 +11,8 @@ pub fn small(letter: Char) -> Char {
 }
 
 pub fn without_case(text: Str) -> List<Char> { text.char_list().map(small) }
+
+// Whether a reader would see this character. A plain space counts.
+pub fn is_visible(letter: Char) -> Bool {
+  unicode.is_printable(letter) and not unicode.is_default_ignorable(letter)
+}

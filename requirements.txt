@@ -1,0 +1,1 @@
+# The program only uses Python's standard library.

@@ -1,0 +1,84 @@
+// Reads a domain name's letters, and insists that each of its labels survives the round trip.
+import ./idna { Idna, RoundTrip }
+import ./letters { is_visible, without_case }
+
+const max_label_length = 63  // This is the limit of DNS.
+
+// Why a label has to be reviewed by a person.
+pub type Problem =
+  | empty
+  | too_long
+  | refused(reason: Text)
+  | changed(came_back: Text)
+  | unfit(character: Char)
+
+pub data Doubt { label: Text, problem: Problem }
+
+// `letters` is the decoded name in small letters. If there are doubts, it's only our best reading.
+pub data Name { written: Text, letters: List<Char>, doubts: List<Doubt> }
+
+pub fn Name.needs_review(self) -> Bool { not @doubts.is_empty() }
+
+pub fn Name.read(written: Str) -> Name {
+  var labels = List<Text>(), doubts = List<Doubt>()
+  for label in written.trim_suffix(".").split('.') {
+    // The codec only knows "xn--" in small letters, and would pass "XN--…" without decoding it.
+    reading = read_label(label.lower_ascii())
+    labels.push(reading.text)
+    if reading.problem is some(problem) { doubts.push(Doubt { label, problem }) }
+  }
+
+  Name { written, letters: without_case(labels.join(".")), doubts }
+}
+
+data Reading { text: Text, problem: Problem? }
+
+fn read_label(label: Str) -> Reading {
+  // A label only passes if the codec was asked about it, and gave it back.
+  claim if result.problem is none {
+    any call in Idna.round_trip.calls {
+      call.args.label == label
+        and call.result is some(:completed(decoded, encoded))
+        and came_back(label, decoded, encoded)
+        and result.text == decoded
+    }
+  }
+
+  if label.is_empty() { return Reading { text: label, problem: :empty } }
+
+  // The codec takes quadratic time over a long label, which it could never give back unchanged.
+  if label.char_count() > max_label_length { return Reading { text: label, problem: :too_long } }
+
+  match Idna.round_trip(label) {
+    :refused(reason) => Reading { text: best_reading(label), problem: :refused(reason) }
+    :completed(decoded, encoded) => {
+      returned = if label.is_ascii() { encoded } else { decoded }
+      if without_case(returned) != without_case(label) {
+        return Reading { text: best_reading(label), problem: :changed(returned) }
+      }
+
+      unfit = decoded.chars.first_where(is_unfit)
+        else return Reading { text: decoded, problem: none }
+      Reading { text: decoded, problem: :unfit(unfit) }
+    }
+  }
+}
+
+// Whether the codec returned the label in the form that it was written in, apart from letter case.
+spec fn came_back(label: Str, decoded: Str, encoded: Str) -> Bool {
+  if label.is_ascii() { return without_case(encoded) == without_case(label) }
+  without_case(decoded) == without_case(label)
+}
+
+// The letters of a label that failed, so that it can still be compared with other names.
+fn best_reading(label: Str) -> Text {
+  digits = label.strip_prefix("xn--") else return label
+  Idna.decode_punycode(digits) else label
+}
+
+// The codec passes any ASCII, and any invisible character that's newer than it is. A name with one
+// of those would match nothing, and so be cleared.
+fn is_unfit(character: Char) -> Bool {
+  if Int(character) >= 128 { return not is_visible(character) }
+  character is not 'a'..='z' | '0'..='9' | '-'
+}

@@ -1,0 +1,82 @@
+// These tests call the real codec, unless they set its answer.
+
+fn text_of(letters: [Char]) -> Text { letters.map(letter => "{letter}").join("") }
+
+fn passes_as(written: Str, letters: Str) -> Bool {
+  name = Name.read(written)
+  not name.needs_review() and text_of(name.letters) == letters
+}
+
+fn problems(written: Str) -> List<Problem> { Name.read(written).doubts.map(doubt => doubt.problem) }
+
+expect passes_as("PayPal.com", "paypal.com")
+expect passes_as("paypal.com.", "paypal.com")
+expect passes_as("xn--bcher-kva.de", "bücher.de")
+expect passes_as("XN--BCHER-KVA.DE", "bücher.de")
+expect passes_as("BÜCHER.de", "bücher.de")
+expect passes_as("пример.xn--p1ai", "пример.рф")
+expect passes_as("שלום.com", "שלום.com")
+
+test "a label that the codec changes needs review" {
+  expect problems("straße.de") == [:changed("strasse")]
+  expect problems("βόλος.gr") == [:changed("βόλοσ")]
+  expect problems("ｐaypal.com") == [:changed("paypal")]
+  expect problems("pay\u{ad}pal.com") == [:changed("paypal")]
+  expect problems("pay\u{200d}pal.com") == [:changed("paypal")]
+  expect problems("\u{212a}ey.com") == [:changed("key")]
+  expect problems("bu\u{308}cher.de") == [:changed("bücher")]
+  expect problems("paypal。com") == [:changed("paypal.com")]
+}
+
+test "a label that the codec refuses needs review" {
+  written = each(
+    "xn--strae-oqa.de",  // straße, which today's rules allow
+    "XN--STRAE-OQA.de",
+    "xn--paypal-.com",
+    "xn--.com",
+    "xn--9.com",
+    "xn--ib9b.com",  // a lone surrogate
+    "xn--bücher.de",
+    "שלוםa.com",
+    "a\u{202e}b.com",
+  )
+  expect problems(written) is [:refused(_)]
+}
+
+test "a dot can't hide inside an encoded label" {
+  expect problems("xn--ab-r13a.com") == [:changed("a.b")]
+}
+
+test "a name that fails keeps the letters that it was written with" {
+  expect text_of(Name.read(each("Straße.de", "xn--strae-oqa.de")).letters) == "straße.de"
+  expect text_of(Name.read("xn--9.xn--p1ai").letters) == "xn--9.рф"
+}
+
+test "every label is checked" {
+  expect Name.read("ß.ok.Ｃom").doubts == [
+    Doubt { label: "ß", problem: :changed("ss") },
+    Doubt { label: "Ｃom", problem: :changed("com") },
+  ]
+}
+
+test "an empty or a long label needs review" {
+  expect problems(each("", ".", ".com", "a..com", "a.com..")) == [:empty]
+  expect problems("a".repeat(63)) == []
+  expect problems("a".repeat(64)) == [:too_long]
+  expect problems("ü".repeat(63)) is [:refused(_)]
+}
+
+test "what the codec passes but a host name can't hold needs review" {
+  character = each(' ', '/', '_', '\n', '\0', '\u{2064}', '\u{115f}', '\u{e0100}')
+  expect problems("pay{character}pal.com") == [:unfit(character)]
+}
+
+test "the codec's word isn't taken for it" {
+  Idna.round_trip.answer_next(:completed("bücher", "xn--bcher-kvb"))
+  expect problems("xn--bcher-kva") == [:changed("xn--bcher-kvb")]
+}
+
+test "no text breaks the codec's glue" (text: Text, is_encoded: Bool) {
+  name = Name.read(if is_encoded { "xn--{text}" } else { text })
+  expect name.needs_review() or name.letters.all(letter => letter == '.' or not is_unfit(letter))
+}
