@@ -91,3 +91,21 @@ pub fn Table.chain(self, from: Char, to: Char) -> List<Step> {
   if reached != to { panic("a path ends at its goal") }
   steps
 }
+
+// Names have the same shape if a chain links each letter of one to that letter of the other.
+pub proof fn linked_names_share_a_shape(
+  confusables: Table,
+  a: [Char],
+  b: [Char],
+  chains: [List<Step>],
+) {
+  require a.size == b.size and chains.size == a.size
+  require every at in 0..a.size { confusables.is_chain(a[at], b[at], chains[at]) }
+  claim confusables.shape(a) == confusables.shape(b)
+
+  prove every at in 0..a.size {
+    root(confusables.roots, a[at]) == root(confusables.roots, b[at])
+  } by {
+    chain_keeps_shape(confusables, a[at], b[at], chains[at])
+  }
+}

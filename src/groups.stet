@@ -1,0 +1,106 @@
+// Groups names that have the same shape, and decides what that means for each application.
+import ./confusables { Shape, Table }
+import ./names { Name }
+
+pub type Kind = existing | application
+
+// A row of the applications or of the existing names.
+pub data Entry { name: Name, owner: Text, kind: Kind, line: Size }
+
+// How much a group matters to the reviewer. The lowest rank comes first.
+pub table Standing | rank: Int {
+  contested        | 0  // It has different owners, and an application.
+  already_shared   | 1  // It has different owners, but only existing names.
+  one_owner        | 2
+}
+
+// All the names that have one shape, which may be just one.
+pub type Group {
+  pub readonly shape: Shape,
+  pub readonly members: List<Entry>,
+  pub readonly standing: Standing,
+}
+  claim @members.size > 0
+  claim (@standing != :one_owner) == has_different_owners(@members)
+  claim (@standing == :contested)
+    == (has_different_owners(@members) and any member in @members { member.kind == :application })
+
+pub spec fn has_different_owners(members: [Entry]) -> Bool {
+  any a in members {
+    any b in members { a.owner != b.owner }
+  }
+}
+
+fn Group.new(take shape: Shape, take members: List<Entry>) -> Group {
+  require members.size > 0
+  claim result.shape == old shape and result.members == old members
+
+  standing: Standing = if members.all(member => member.owner == members[0].owner) {
+    :one_owner
+  } else if members.any(member => member.kind == :application) {
+    :contested
+  } else {
+    :already_shared
+  }
+
+  Group { shape, members, standing }
+}
+
+// Within a standing, groups are in the order of their first members. Members keep their order too.
+pub fn group_by_shape(entries: [Entry], confusables: Table) -> List<Group> {
+  // No name is left out.
+  claim every entry in entries {
+    any group in result { group.members.has(entry) }
+  }
+
+  // A group has all the names of its shape, and no others.
+  claim every group in result {
+    every entry in entries {
+      if confusables.shape(entry.name.letters) == group.shape { group.members.has(entry) }
+    }
+  }
+
+  claim every group in result {
+    every member in group.members {
+      entries.has(member) and confusables.shape(member.name.letters) == group.shape
+    }
+  }
+
+  // Groups with different owners come first.
+  claim every later in 0..result.size {
+    every earlier in 0..later {
+      if has_different_owners(result[later].members) {
+        has_different_owners(result[earlier].members)
+      }
+    }
+  }
+
+  by_shape = entries.group_by(entry => confusables.shape(entry.name.letters))
+  var groups = by_shape.map((shape, members) => Group(shape, members))
+  groups.sort_by(group => group.standing.rank)
+  groups
+}
+
+pub type Verdict = flagged | needs_review | own_names_only | no_lookalike
+
+// What to tell the reviewer about an application that's in this group.
+pub fn Group.verdict(self, application: Entry) -> Verdict {
+  claim (result == :needs_review) == (application.name.doubts.size > 0)
+
+  // Nobody is flagged for resembling only their own names.
+  claim if @members.has(application) and result == :flagged {
+    any other in @members { other.owner != application.owner }
+  }
+
+  // An application that resembles someone else's name isn't cleared.
+  claim if @members.has(application)
+      and any other in @members { other.owner != application.owner } {
+    result == :flagged or result == :needs_review
+  }
+
+  claim if result == :no_lookalike { @members.size == 1 }
+
+  if application.name.needs_review() { return :needs_review }
+  if @standing != :one_owner { return :flagged }
+  if @members.size > 1 { :own_names_only } else { :no_lookalike }
+}

@@ -1,0 +1,95 @@
+import ./samples { Letter, generated_table, model_distance, table_of }
+
+fn existing(name: Str, owner: Str) -> Entry {
+  Entry { name: Name.read(name), owner, kind: :existing, line: 0 }
+}
+
+fn applied(name: Str, owner: Str) -> Entry { Entry { ..existing(name, owner), kind: :application } }
+
+fn grouped(entries: [Entry]) -> List<Group> {
+  group_by_shape(entries, table_of(["l1", "1i", "ßβ"]))
+}
+
+fn verdict_of(application: Entry, groups: [Group]) -> Verdict {
+  group = groups.first_where(each => each.members.has(application)) else panic("it's in a group")
+  group.verdict(application)
+}
+
+fn last_verdict(entries: [Entry]) -> Verdict {
+  verdict_of(entries[entries.size - 1], grouped(entries))
+}
+
+expect last_verdict([existing("mall.com", "Ann"), applied("mail.com", "Bob")]) == :flagged
+expect last_verdict([existing("mall.com", "Ann"), applied("MALL.com.", "Bob")]) == :flagged
+expect last_verdict([applied("mall.com", "Ann"), applied("ma11.com", "Bob")]) == :flagged
+expect last_verdict([existing("mall.com", "Ann"), applied("mail.com", "Ann")]) == :own_names_only
+expect last_verdict([existing("mall.com", "Ann"), applied("mall.net", "Bob")]) == :no_lookalike
+
+test "owning one lookalike doesn't excuse resembling another" {
+  others = [existing("mall.com", "Ann"), existing("ma11.com", "Bob")]
+  expect last_verdict(others + [applied("mail.com", each("Ann", "Bob"))]) == :flagged
+}
+
+test "a name that fails the round trip is neither flagged nor cleared" {
+  application = applied("straße.de", "Bob")
+  expect last_verdict([application]) == :needs_review
+  expect last_verdict([existing("straβe.de", each("Ann", "Bob")), application]) == :needs_review
+}
+
+test "an existing name that fails the round trip is still protected" {
+  expect last_verdict([existing("xn--strae-oqa.de", "Ann"), applied("straβe.de", "Bob")])
+    == :flagged
+}
+
+test "different owners come first, and applications first among those" {
+  groups = grouped([
+    existing("l.a", "Ann"),
+    applied("1.a", "Ann"),
+    existing("l.b", "Ann"),
+    existing("1.b", "Bob"),
+    existing("l.c", "Ann"),
+    applied("1.c", "Bob"),
+  ])
+  expect groups.map(group => group.members[0].name.written) == ["l.c", "l.b", "l.a"]
+}
+
+data Sample { first: Letter, second: Letter, is_anns: Bool, is_doubtful: Bool }
+
+fn Sample.entry(self, line: Size) -> Entry {
+  doubts: List<names.Doubt> = if @is_doubtful {
+    [names.Doubt { label: "", problem: :empty }]
+  } else {
+    []
+  }
+
+  name = Name { written: "", letters: [@first.char, @second.char], doubts }
+  Entry { name, owner: if @is_anns { "Ann" } else { "Bob" }, kind: :application, line }
+}
+
+test "verdicts match a comparison of every pair" (
+  rows: List<(Letter, Letter)>,
+  samples: List<Sample>,
+) {
+  entries = List.filled_by(samples.size, index => samples[index].entry(index))
+  groups = group_by_shape(entries, generated_table(rows))
+  expect groups.sum(group => group.members.size) == entries.size
+
+  for index, sample in samples {
+    lookalikes = samples.filter(other => {
+      model_distance(rows, sample.first, other.first) is not none
+        and model_distance(rows, sample.second, other.second) is not none
+    })
+
+    expected: Verdict = if sample.is_doubtful {
+      :needs_review
+    } else if lookalikes.any(other => other.is_anns != sample.is_anns) {
+      :flagged
+    } else if lookalikes.size > 1 {
+      :own_names_only
+    } else {
+      :no_lookalike
+    }
+
+    expect verdict_of(entries[index], groups) == expected
+  }
+}
