@@ -1,0 +1,60 @@
+// Reads the reviewer's CSV files. A row that can't be used fails the whole file, since a skipped
+// row could clear an application that it should have flagged.
+import csv
+import unicode
+import ./confusables { Link, Table }
+import ./groups { Entry, Kind }
+import ./names { Name }
+
+pub data InvalidRow { line: Size, message: Text }
+
+pub fn read_entries(text: Str, kind: Kind) -> List<Entry> {
+  var entries = List<Entry>()
+  each_row(text, "name", "owner", (name, owner, line) => {
+    if unicode.trim(owner).is_empty() { fail InvalidRow { line, message: "the owner is blank" } }
+    entries.push(Entry { name: Name.read(name), owner, kind, line })
+  })
+
+  entries
+}
+
+pub fn read_table(text: Str) -> Table {
+  var links = List<Link>()
+  each_row(text, "letter", "lookalike", (left, right, line) => {
+    links.push(Link { left: read_letter(left, line), right: read_letter(right, line), line })
+  })
+
+  Table(links)
+}
+
+fn read_letter(cell: Str, line: Size) -> Char {
+  parse_letter(cell) else fail InvalidRow {
+    line,
+    message: "each letter has to be one character, or a code point such as U+0430",
+  }
+}
+
+fn parse_letter(cell: Str) -> Char? {
+  if cell.char_list() is [letter] { return letter }
+  digits = try cell.upper_ascii().strip_prefix("U+")
+  Char.of(try u32.of(try digits.parse_digits(16)))
+}
+
+// Passes on each row's cells from the two named columns, and the line that the row starts on.
+fn each_row(text: Str, first: Str, second: Str, handle: fn(Str, Str, Size) fails InvalidRow) {
+  {
+    var reader = csv.named_reader(text, ',')
+    reader.rename_columns(name => name.trim().lower_ascii())
+    (some(first_at), some(second_at)) = (reader.names.find(first), reader.names.find(second))
+      else fail InvalidRow {
+        line: 1,
+        message: "the first row has to name the columns {first} and {second}",
+      }
+
+    while reader.next() {
+      handle(reader.row[first_at].trim(), reader.row[second_at].trim(), reader.line)
+    }
+  } catch csv.ParseError(e) {
+    fail InvalidRow { line: e.line, message: "{e.kind.message()}" }
+  }
+}

@@ -1,0 +1,44 @@
+const starter_table: Str = embed "../confusables.csv"
+
+fn rows_of(text: Str) -> List<Text> {
+  read_entries(text, :existing).map(entry => "{entry.line}|{entry.name.written}|{entry.owner}")
+}
+
+expect rows_of("name,owner\n") == []
+
+test "a spreadsheet's export is read" {
+  text = "\u{feff}Owner, Name ,Paid\r\n\"Ann, Inc\", a.com ,yes\r\n\r\nBob,b.com,no"
+  expect rows_of(text) == ["2|a.com|Ann, Inc", "4|b.com|Bob"]
+}
+
+test "a file with no header is refused, so that its first name isn't lost" {
+  expect rows_of(each("", "a.com,Ann\n", "name\na.com\n")) fails InvalidRow { line: 1, .. }
+}
+
+test "a row that can't be used is refused with its line" {
+  row = each("b.com,", "b.com,\u{a0}", "b.com", "b.com,Bob,Inc", "\"b.com,Bob")
+  expect rows_of("name,owner\na.com,Ann\n{row}\n") fails InvalidRow { line: 3, .. }
+}
+
+test "a blank name goes to review" {
+  expect read_entries("name,owner\n,Ann\n", :application)[0].name.needs_review()
+}
+
+test "a letter is a character or a code point" {
+  expect read_table("letter,lookalike\na,{each("а", "U+0430", "u+430")}\n").links
+    == [Link { left: 'a', right: 'а', line: 2 }]
+}
+
+test "a cell that isn't one letter is refused" {
+  cell = each("", "rn", "U+", "U+D800", "U+110000", "U+FFFFFFFFFFFFFFFFF", "U+-41")
+  expect read_table("letter,lookalike\nm,{cell}\n") fails InvalidRow { line: 2, .. }
+}
+
+test "the starter table catches well-known lookalikes, and keeps plain letters apart" {
+  starter = read_table(starter_table)
+  (real, fake) = each(("apple", "xn--80ak6aa92e"), ("paypal", "PAYPA1"), ("google", "g0οgIe"))
+  expect starter.shape(Name.read(real).letters) == starter.shape(Name.read(fake).letters)
+
+  alphabet = "abcdefghjklmnopqrstuvwxyz23456789-."  // The table links i to l on purpose.
+  expect Set.of(starter.shape(alphabet.char_list())).size == alphabet.size
+}
