@@ -2,7 +2,7 @@
 import ./confusables { Shape, Table }
 import ./names { Name }
 
-pub type Kind = existing | application
+pub type Kind = application | existing
 
 // A row of the applications or of the existing names.
 pub data Entry { name: Name, owner: Text, kind: Kind, line: Size }
@@ -103,4 +103,8 @@ pub fn Group.verdict(self, application: Entry) -> Verdict {
   if application.name.needs_review() { return :needs_review }
   if @standing != :one_owner { return :flagged }
   if @members.size > 1 { :own_names_only } else { :no_lookalike }
+}
+
+pub fn Group.application_verdicts(self) -> List<Verdict> {
+  @members.filter_map(member => if member.kind == :application { @verdict(member) } else { none })
 }

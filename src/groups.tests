@@ -1,10 +1,4 @@
-import ./samples { Letter, generated_table, model_distance, table_of }
-
-fn existing(name: Str, owner: Str) -> Entry {
-  Entry { name: Name.read(name), owner, kind: :existing, line: 0 }
-}
-
-fn applied(name: Str, owner: Str) -> Entry { Entry { ..existing(name, owner), kind: :application } }
+import ./samples { Letter, applied, existing, generated_table, model_distance, table_of }
 
 fn grouped(entries: [Entry]) -> List<Group> {
   group_by_shape(entries, table_of(["l1", "1i", "ßβ"]))

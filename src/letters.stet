@@ -16,3 +16,9 @@ pub fn without_case(text: Str) -> List<Char> { text.char_list().map(small) }
 pub fn is_visible(letter: Char) -> Bool {
   unicode.is_printable(letter) and not unicode.is_default_ignorable(letter)
 }
+
+// Whether this character has no place in a label of a host name.
+pub fn is_unfit(character: Char) -> Bool {
+  if Int(character) >= 128 { return not is_visible(character) }
+  character is not 'a'..='z' | 'A'..='Z' | '0'..='9' | '-'
+}

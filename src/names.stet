@@ -1,6 +1,6 @@
 // Reads a domain name's letters, and insists that each of its labels survives the round trip.
 import ./idna { Idna, RoundTrip }
-import ./letters { is_visible, without_case }
+import ./letters { is_unfit, without_case }
 
 const max_label_length = 63  // This is the limit of DNS.
 
@@ -57,6 +57,8 @@ fn read_label(label: Str) -> Reading {
         return Reading { text: best_reading(label), problem: :changed(returned) }
       }
 
+      // The codec passes any ASCII, and any invisible character that's newer than it is. A name
+      // with one of those would match nothing, and so be cleared.
       unfit = decoded.chars.first_where(is_unfit)
         else return Reading { text: decoded, problem: none }
       Reading { text: decoded, problem: :unfit(unfit) }
@@ -74,11 +76,4 @@ spec fn came_back(label: Str, decoded: Str, encoded: Str) -> Bool {
 fn best_reading(label: Str) -> Text {
   digits = label.strip_prefix("xn--") else return label
   Idna.decode_punycode(digits) else label
-}
-
-// The codec passes any ASCII, and any invisible character that's newer than it is. A name with one
-// of those would match nothing, and so be cleared.
-fn is_unfit(character: Char) -> Bool {
-  if Int(character) >= 128 { return not is_visible(character) }
-  character is not 'a'..='z' | '0'..='9' | '-'
 }

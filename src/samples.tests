@@ -1,5 +1,7 @@
 // Helpers that the tests of several modules share.
 import ./confusables { Link, Table }
+import ./groups { Entry }
+import ./names { Name }
 
 // Makes a table from rows such as "l1". The first is on line 2, below the header.
 pub fn table_of(rows: [Str]) -> Table {
@@ -10,6 +12,14 @@ pub fn table_of(rows: [Str]) -> Table {
   }
 
   Table(links)
+}
+
+pub fn existing(name: Str, owner: Str) -> Entry {
+  Entry { name: Name.read(name), owner, kind: :existing, line: 0 }
+}
+
+pub fn applied(name: Str, owner: Str) -> Entry {
+  Entry { ..existing(name, owner), kind: :application }
 }
 
 // Generated tables and names use few letters, so that they often meet.

@@ -1,0 +1,138 @@
+// Writes the reviewer's report.
+import ./display
+import ./groups { Entry, Group, Kind, Standing, Verdict }
+import ./names { Problem }
+
+table verdict_words(verdict: Verdict) -> Str {
+  :flagged        => "FLAGGED: could pass for someone else's name"
+  :needs_review   => "NEEDS REVIEW: not cleared, and not accused"
+  :own_names_only => "clear: only resembles its owner's names"
+  :no_lookalike   => "clear: resembles no other name"
+}
+
+table heading(standing: Standing) -> Str {
+  :contested      => "Different owners"
+  :already_shared => "Different owners, among existing names only"
+  :one_owner      => "One owner"
+}
+
+table kind_words(kind: Kind) -> Str {
+  :application => "application"
+  :existing    => "existing name"
+}
+
+// `groups` is the whole result of `group_by_shape`.
+pub fn render(groups: [Group]) -> Text {
+  summary(groups)
+    + group_section(groups, :contested)
+    + group_section(groups, :already_shared)
+    + review_section(groups)
+    + group_section(groups, :one_owner)
+    + no_lookalike_section(groups)
+}
+
+fn section(title: Str, body: Str) -> Text {
+  if body.is_empty() { "" } else { "\n== {title} ==\n{body}" }
+}
+
+fn summary(groups: [Group]) -> Text {
+  verdicts = groups.flat_map(group => group.application_verdicts())
+  existing_count = groups.sum(group => group.members.size) - verdicts.size
+  var text = "Compared {verdicts.size.with_noun("application", "applications")}"
+  text.add(
+    " and {existing_count.with_noun("existing name", "existing names")}. Of the applications:\n"
+  )
+  for verdict in Verdict.all {
+    count = verdicts.count(each => each == verdict)
+    text.add("{count.with_commas().pad_start(7)} {verdict_words(verdict)}\n")
+  }
+
+  text
+}
+
+fn group_section(groups: [Group], standing: Standing) -> Text {
+  var body = ""
+  for group in groups {
+    if group.standing == standing and group.members.size > 1 { body.add(group_text(group)) }
+  }
+
+  section(heading(standing), body)
+}
+
+fn group_text(group: Group) -> Text {
+  first = group.members[0].name.letters
+  differs = List.filled_by(
+    first.size,
+    at => group.members.any(member => member.name.letters[at] != first[at]),
+  )
+
+  var text = "\nGroup of {group.members.size.with_commas()} names like {display.name(first)}\n"
+  for member in group.members {
+    text.add("  {marked(member.name.letters, differs)}\n    {origin(member)}\n")
+    if member.kind == :application or member.name.needs_review() {
+      text.add("    {verdict_words(group.verdict(member))}\n")
+    }
+  }
+
+  text
+}
+
+// Puts brackets around each letter that isn't the same throughout the group.
+fn marked(letters: [Char], differs: [Bool]) -> Text {
+  var text = ""
+  for at, letter in letters {
+    text.add(if differs[at] { "[{display.letter(letter)}]" } else { display.letter(letter) })
+  }
+
+  text
+}
+
+// Says where to find the entry in the reviewer's files.
+fn origin(entry: Entry) -> Text {
+  text = "{kind_words(entry.kind)} on line {entry.line}, owner {display.quoted(entry.owner)}"
+  if entry.name.written.char_list() == entry.name.letters { return text }
+  "{text}, written {display.written_name(entry.name.written)}"
+}
+
+// Returns the chosen entries in the order of the reviewer's files, applications first.
+fn entries_where(groups: [Group], is_chosen: fn(Group, Entry) -> Bool) -> List<Entry> {
+  chosen = groups.flat_map(group => group.members.filter(member => is_chosen(group, member)))
+  chosen.sorted_by(entry => (Int(entry.kind), entry.line))
+}
+
+fn review_section(groups: [Group]) -> Text {
+  var body = ""
+  for entry in entries_where(groups, (_, member) => member.name.needs_review()) {
+    body.add("\n  {display.name(entry.name.letters)}\n    {origin(entry)}\n")
+    for doubt in entry.name.doubts {
+      body.add("    label \"{display.written_name(doubt.label)}\" {problem_words(doubt.problem)}\n")
+    }
+  }
+
+  if body.is_empty() { return "" }
+  section("Needs review", "{review_advice}\n{body}")
+}
+
+const review_advice = """
+  These names couldn't be confirmed, which is no sign of fraud. The codec follows the naming rules
+  of 2003, so it fails some names that are valid today.
+  """
+
+fn problem_words(problem: Problem) -> Text {
+  match problem {
+    :empty => "is empty"
+    :too_long => "is longer than DNS allows"
+    :refused(reason) => "was refused by the codec: {display.quoted(reason)}"
+    :changed(came_back) => "came back from the codec as \"{display.written_name(came_back)}\""
+    :unfit(character) => "has {display.code_point(character)}, which doesn't belong in a host name"
+  }
+}
+
+fn no_lookalike_section(groups: [Group]) -> Text {
+  alone = entries_where(
+    groups,
+    (group, member) => member.kind == :application and group.verdict(member) == :no_lookalike,
+  )
+  lines = alone.map(entry => "  {display.name(entry.name.letters)}\n    {origin(entry)}\n")
+  section("Applications with no lookalike", lines.join(""))
+}

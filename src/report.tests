@@ -1,0 +1,83 @@
+import ./samples { applied, existing, table_of }
+
+// Each entry's line is its position in `entries`, from 1.
+fn report_of(entries: [Entry]) -> Text {
+  numbered = List.filled_by(entries.size, index => Entry { ..entries[index], line: index + 1 })
+  render(groups.group_by_shape(numbered, table_of(["l1", "1I", "aа", "ßβ"])))
+}
+
+test "a report has each section, with different owners first" {
+  report = report_of([
+    existing("lamp.org", "Cy"),
+    existing("ill.net", "Di"),
+    existing("lil.net", "Ed"),
+    existing("mall.com", "Ann"),
+    existing("unrelated.com", "Ann"),
+    applied("fresh.com", "Bob"),
+    applied("1amp.org", "Cy"),
+    applied("xn--mil-6cd.com", "Bob"),
+    applied("faß.de", "Flo"),
+  ])
+  expect report == """
+    Compared 4 applications and 5 existing names. Of the applications:
+          1 FLAGGED: could pass for someone else's name
+          1 NEEDS REVIEW: not cleared, and not accused
+          1 clear: only resembles its owner's names
+          1 clear: resembles no other name
+
+    == Different owners ==
+
+    Group of 2 names like mall.com
+      m[a][l]l.com
+        existing name on line 4, owner "Ann"
+      m[а][i]l.com
+        application on line 8, owner "Bob", written xn--mil-6cd.com
+        FLAGGED: could pass for someone else's name
+
+    == Different owners, among existing names only ==
+
+    Group of 2 names like ill.net
+      [i][l]l.net
+        existing name on line 2, owner "Di"
+      [l][i]l.net
+        existing name on line 3, owner "Ed"
+
+    == Needs review ==
+    These names couldn't be confirmed, which is no sign of fraud. The codec follows the naming rules
+    of 2003, so it fails some names that are valid today.
+
+      faß.de
+        application on line 9, owner "Flo"
+        label "faß" came back from the codec as "fass"
+
+    == One owner ==
+
+    Group of 2 names like lamp.org
+      [l]amp.org
+        existing name on line 1, owner "Cy"
+      [1]amp.org
+        application on line 7, owner "Cy"
+        clear: only resembles its owner's names
+
+    == Applications with no lookalike ==
+      fresh.com
+        application on line 6, owner "Bob"
+
+    """
+}
+
+test "a doubtful name in a group is sent for review there too, and isn't flagged" {
+  report = report_of([existing("faβ.de", "Ann"), applied("faß.de", "Bob")])
+  expect report.contains("  fa[ß].de\n    application on line 2, owner \"Bob\"\n    NEEDS REVIEW")
+  expect report.contains("== Needs review ==") and not report.contains("\n    FLAGGED")
+}
+
+test "an existing name that fails the round trip is listed for review" {
+  expect report_of([existing("a..com", "Ann")]).contains("owner \"Ann\"\n    label \"\" is empty\n")
+}
+
+test "every application is in the report, whatever it holds" (rows: List<(Text, Text)>) {
+  report = report_of(rows.map(((name, owner)) => applied(name, owner)))
+  for line in 1..=rows.size { expect report.contains("\n    application on line {line}, ") }
+  expect not report.chars.any(shown => shown != '\n' and shown.is_unsafe_to_print())
+}
