@@ -1,0 +1,49 @@
+// These tests run the real main, and the real codec, on a simulated machine.
+import server/scenarios { CommandResult, run_command, start_command, write_file }
+
+fn with_files(applications: Str, scene: fn()) {
+  scenarios.run(main, autostart: false, () => {
+    write_file("new", "name,owner\n{applications}")
+    write_file("old", "name,owner\npaypal.com,Ann\nfaß.de,Cy\nill.net,Di\ni11.net,Ed\n")
+    write_file("table", "letter,lookalike\nl,1\n")
+    scene()
+  })
+}
+
+test "the exit code says whether an application needs attention" with scenarios {
+  (applications, exit_code) = each(
+    ("", 0),
+    ("paypa1.com,Ann\nfresh.com,Bob\n", 0),
+    ("paypa1.com,Bob\n", 1),
+    ("straße.de,Bob\n", 1),
+  )
+  with_files(applications, () => {
+    run = run_command("new old table")
+    expect run.exit_code == exit_code and run.stderr == "" and run.stdout.starts_with("Compared ")
+  })
+}
+
+test "a file that can't be used gives no report" with scenarios {
+  with_files("a.com,Ann\nb.com,\n", () => {
+    expect run_command("new old table")
+      == CommandResult { exit_code: 2, stderr: "lookalikes: new: line 3: the owner is blank\n" }
+    expect run_command("old missing table")
+      == CommandResult { exit_code: 2, stderr: "lookalikes: missing: no such file or folder\n" }
+    expect run_command("table old old") == CommandResult {
+      exit_code: 2,
+      stderr: "lookalikes: old: line 1: the first row has to name the columns letter and lookalike\n",
+    }
+
+    write_file("latin1", concat(["name,owner\nb", [0xfc], "cher.de,Ann\n"]))
+    run = run_command("latin1 old table")
+    expect run.exit_code == 2 and run.stdout == "" and run.stderr.contains("UTF-8")
+  })
+}
+
+test "a report that can't be delivered isn't a success" with scenarios {
+  with_files("", () => {
+    process = start_command("new old table")
+    process.close_output()
+    expect process.wait_for_exit(1m) == 3
+  })
+}
