@@ -1,5 +1,6 @@
 // Shows letters, names and owners, which strangers chose, so that they can't hide or forge a part
 // of the report. A character that could is written as its code point, as in <U+202E>.
+import unicode
 import ./letters { is_unfit, is_visible }
 
 pub fn code_point(letter: Char) -> Text { "U+{Int(letter).hex(4).upper_ascii()}" }
@@ -7,6 +8,25 @@ pub fn code_point(letter: Char) -> Text { "U+{Int(letter).hex(4).upper_ascii()}"
 // A name can't show a space or a bracket either, since brackets mark its letters.
 pub fn letter(character: Char) -> Text {
   if character != '.' and is_unfit(character) { "<{code_point(character)}>" } else { "{character}" }
+}
+
+// Tells a letter from its lookalikes, as in "а (U+0430 Cyrillic)".
+pub fn identified(character: Char) -> Text {
+  // An accent that's shown alone needs a dotted circle to sit on.
+  base = if unicode.category(character) is :nonspacing_mark | :spacing_mark | :enclosing_mark {
+    "◌"
+  } else {
+    ""
+  }
+
+  "{base}{letter(character)} ({code_point(character)}{script_suffix(character)})"
+}
+
+fn script_suffix(character: Char) -> Text {
+  script = unicode.script(character)
+  if script is :common | :inherited | :unknown { return "" }
+  words = script.name.split('_').map(word => word[..1].upper_ascii() + word[1..])
+  " {words.join(" ")}"
 }
 
 pub fn name(characters: [Char]) -> Text { characters.map(letter).join("") }

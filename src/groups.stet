@@ -108,3 +108,27 @@ pub fn Group.verdict(self, application: Entry) -> Verdict {
 pub fn Group.application_verdicts(self) -> List<Verdict> {
   @members.filter_map(member => if member.kind == :application { @verdict(member) } else { none })
 }
+
+// For each member, the position of the one that the report compares it with. That's the first, so
+// that any two can be traced through it, unless an application has to be shown another owner's
+// name.
+pub fn Group.counterparts(self) -> List<Size> {
+  claim result.size == @members.size
+  claim every at in 0..result.size { result[at] < @members.size }
+
+  // The evidence against an application is never one of its owner's own names.
+  claim every at in 0..result.size {
+    if @members[at].kind == :application and @verdict(@members[at]) == :flagged {
+      @members[result[at]].owner != @members[at].owner
+    }
+  }
+
+  first = @members[0]
+  rival = @members.find_where(member => member.owner != first.owner)
+    else return List.filled(@members.size, 0)
+  @members.map(member => if member.kind == :application and member.owner == first.owner {
+    rival
+  } else {
+    0
+  })
+}

@@ -43,7 +43,7 @@ fn compare(options: Options) -> Outcome {
   needs_attention = found.any(
     group => group.application_verdicts().any(verdict => verdict is :flagged | :needs_review)
   )
-  Outcome { report: report.render(found), needs_attention }
+  Outcome { report: report.render(found, confusables), needs_attention }
 }
 
 fn main() -> u8 {

@@ -1,6 +1,8 @@
 // Writes the reviewer's report.
+import ./confusables { Step, Table }
 import ./display
 import ./groups { Entry, Group, Kind, Standing, Verdict }
+import ./letters { small }
 import ./names { Problem }
 
 table verdict_words(verdict: Verdict) -> Str {
@@ -21,13 +23,13 @@ table kind_words(kind: Kind) -> Str {
   :existing    => "existing name"
 }
 
-// `groups` is the whole result of `group_by_shape`.
-pub fn render(groups: [Group]) -> Text {
+// `groups` is the whole result of `group_by_shape`, for the same table.
+pub fn render(groups: [Group], confusables: Table) -> Text {
   summary(groups)
-    + group_section(groups, :contested)
-    + group_section(groups, :already_shared)
+    + group_section(groups, :contested, confusables)
+    + group_section(groups, :already_shared, confusables)
     + review_section(groups)
-    + group_section(groups, :one_owner)
+    + group_section(groups, :one_owner, confusables)
     + no_lookalike_section(groups)
 }
 
@@ -50,16 +52,18 @@ fn summary(groups: [Group]) -> Text {
   text
 }
 
-fn group_section(groups: [Group], standing: Standing) -> Text {
+fn group_section(groups: [Group], standing: Standing, confusables: Table) -> Text {
   var body = ""
   for group in groups {
-    if group.standing == standing and group.members.size > 1 { body.add(group_text(group)) }
+    if group.standing == standing and group.members.size > 1 {
+      body.add(group_text(group, confusables))
+    }
   }
 
   section(heading(standing), body)
 }
 
-fn group_text(group: Group) -> Text {
+fn group_text(group: Group, confusables: Table) -> Text {
   first = group.members[0].name.letters
   differs = List.filled_by(
     first.size,
@@ -67,10 +71,15 @@ fn group_text(group: Group) -> Text {
   )
 
   var text = "\nGroup of {group.members.size.with_commas()} names like {display.name(first)}\n"
-  for member in group.members {
+  counterparts = group.counterparts()
+  for at, member in group.members {
     text.add("  {marked(member.name.letters, differs)}\n    {origin(member)}\n")
     if member.kind == :application or member.name.needs_review() {
       text.add("    {verdict_words(group.verdict(member))}\n")
+    }
+
+    if counterparts[at] != at {
+      text.add(comparison(member, group.members[counterparts[at]], confusables))
     }
   }
 
@@ -78,13 +87,40 @@ fn group_text(group: Group) -> Text {
 }
 
 // Puts brackets around each letter that isn't the same throughout the group.
-fn marked(letters: [Char], differs: [Bool]) -> Text {
+fn marked(name: [Char], differs: [Bool]) -> Text {
   var text = ""
-  for at, letter in letters {
+  for at, letter in name {
     text.add(if differs[at] { "[{display.letter(letter)}]" } else { display.letter(letter) })
   }
 
   text
+}
+
+// Shows the chain for each letter in which two members of a group differ.
+fn comparison(entry: Entry, other: Entry, confusables: Table) -> Text {
+  other_name = "{display.name(other.name.letters)}, owner {display.quoted(other.owner)}"
+  if entry.name.letters == other.name.letters {
+    return "    has the same letters as {other_name}\n"
+  }
+
+  var text = "    compared with {other_name}:\n"
+  for at, letter in entry.name.letters {
+    goal = other.name.letters[at]
+    if letter == goal { continue }
+    text.add("      letter {at + 1} is {display.identified(letter)}\n")
+    for step in confusables.chain(letter, goal) { text.add("        {step_text(step)}\n") }
+  }
+
+  text
+}
+
+fn step_text(step: Step) -> Text {
+  link = step.link
+  text = "like {display.identified(step.letter)}, by table line {link.line}"
+  if small(link.left) == link.left and small(link.right) == link.right { return text }
+
+  // The likeness may only show in capitals, as with I and l.
+  "{text}, which pairs {display.letter(link.left)} with {display.letter(link.right)}"
 }
 
 // Says where to find the entry in the reviewer's files.

@@ -3,7 +3,8 @@ import ./samples { applied, existing, table_of }
 // Each entry's line is its position in `entries`, from 1.
 fn report_of(entries: [Entry]) -> Text {
   numbered = List.filled_by(entries.size, index => Entry { ..entries[index], line: index + 1 })
-  render(groups.group_by_shape(numbered, table_of(["l1", "1I", "aа", "ßβ"])))
+  confusables = table_of(["l1", "1I", "aа", "ßβ"])
+  render(groups.group_by_shape(numbered, confusables), confusables)
 }
 
 test "a report has each section, with different owners first" {
@@ -33,6 +34,12 @@ test "a report has each section, with different owners first" {
       m[а][i]l.com
         application on line 8, owner "Bob", written xn--mil-6cd.com
         FLAGGED: could pass for someone else's name
+        compared with mall.com, owner "Ann":
+          letter 2 is а (U+0430 Cyrillic)
+            like a (U+0061 Latin), by table line 4
+          letter 3 is i (U+0069 Latin)
+            like 1 (U+0031), by table line 3, which pairs 1 with I
+            like l (U+006C Latin), by table line 2
 
     == Different owners, among existing names only ==
 
@@ -41,6 +48,13 @@ test "a report has each section, with different owners first" {
         existing name on line 2, owner "Di"
       [l][i]l.net
         existing name on line 3, owner "Ed"
+        compared with ill.net, owner "Di":
+          letter 1 is l (U+006C Latin)
+            like 1 (U+0031), by table line 2
+            like i (U+0069 Latin), by table line 3, which pairs 1 with I
+          letter 2 is i (U+0069 Latin)
+            like 1 (U+0031), by table line 3, which pairs 1 with I
+            like l (U+006C Latin), by table line 2
 
     == Needs review ==
     These names couldn't be confirmed, which is no sign of fraud. The codec follows the naming rules
@@ -58,12 +72,27 @@ test "a report has each section, with different owners first" {
       [1]amp.org
         application on line 7, owner "Cy"
         clear: only resembles its owner's names
+        compared with lamp.org, owner "Cy":
+          letter 1 is 1 (U+0031)
+            like l (U+006C Latin), by table line 2
 
     == Applications with no lookalike ==
       fresh.com
         application on line 6, owner "Bob"
 
     """
+}
+
+test "a flagged application is compared with the other owner's name, and not its own" {
+  report = report_of([existing("l.com", "Ann"), existing("1.com", "Bob"), applied("i.com", "Ann")])
+  expect report.contains("else's name\n    compared with 1.com, owner \"Bob\":\n")
+}
+
+test "two applications for one name are each shown the other" {
+  report = report_of([applied("a.com", "Ann"), applied("A.com", "Bob")])
+  expect report.contains(
+    "else's name\n    has the same letters as a.com, owner \"{each("Ann", "Bob")}\"\n"
+  )
 }
 
 test "a doubtful name in a group is sent for review there too, and isn't flagged" {

@@ -11,3 +11,4 @@ test "$status" = 1
 grep -qxF '  p[а]ypal.com' report.txt
 grep -qxF '    FLAGGED: could pass for someone else'"'"'s name' report.txt
 grep -qF 'label "xn--strae-oqa" was refused by the codec' report.txt
+grep -qxF '        like a (U+0061 Latin), by table line 2' report.txt
