@@ -14,8 +14,13 @@ pub type Problem =
 
 pub data Doubt { label: Text, problem: Problem }
 
-// `letters` is the decoded name in small letters. If there are doubts, it's only our best reading.
-pub data Name { written: Text, letters: List<Char>, doubts: List<Doubt> }
+pub data Name {
+  written: Text,
+  // The decoded name, in small letters. With doubts, it's only our best reading.
+  letters: List<Char>,
+  doubts: List<Doubt>,
+  codec_letters: List<Char>? = none,  // What the codec turns `letters` into, if that's different.
+}
 
 pub fn Name.needs_review(self) -> Bool { not @doubts.is_empty() }
 
@@ -28,7 +33,20 @@ pub fn Name.read(written: Str) -> Name {
     if reading.problem is some(problem) { doubts.push(Doubt { label, problem }) }
   }
 
-  Name { written, letters: without_case(labels.join(".")), doubts }
+  decoded = without_case(labels.join("."))
+  if doubts.is_empty() { return Name { written, letters: decoded, doubts } }
+
+  recoded = without_case(labels.map(label => as_codec_reads(label)).join("."))
+  Name {
+    written,
+    letters: decoded,
+    doubts,
+    codec_letters: if recoded == decoded { none } else { recoded },
+  }
+}
+
+fn as_codec_reads(label: Str) -> Text {
+  if read_label(label).problem is some(:changed(returned)) { returned } else { label }
 }
 
 data Reading { text: Text, problem: Problem? }

@@ -52,6 +52,11 @@ test "a name that fails keeps the letters that it was written with" {
   expect text_of(Name.read("xn--9.xn--p1ai").letters) == "xn--9.рф"
 }
 
+test "a name that fails also has the codec's reading, if that's different" {
+  expect Name.read(each("Straße.de", "xn--strae-oqa.de")).codec_letters == "strasse.de".char_list()
+  expect Name.read(each("bücher.de", "xn--9.de", "a..de")).codec_letters is none
+}
+
 test "every label is checked" {
   expect Name.read("ß.ok.Ｃom").doubts == [
     Doubt { label: "ß", problem: :changed("ss") },

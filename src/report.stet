@@ -1,5 +1,5 @@
 // Writes the reviewer's report.
-import ./confusables { Step, Table }
+import ./confusables { Shape, Step, Table }
 import ./display
 import ./groups { Entry, Group, Kind, Standing, Verdict }
 import ./letters { small }
@@ -28,7 +28,7 @@ pub fn render(groups: [Group], confusables: Table) -> Text {
   summary(groups)
     + group_section(groups, :contested, confusables)
     + group_section(groups, :already_shared, confusables)
-    + review_section(groups)
+    + review_section(groups, confusables)
     + group_section(groups, :one_owner, confusables)
     + no_lookalike_section(groups)
 }
@@ -63,6 +63,10 @@ fn group_section(groups: [Group], standing: Standing, confusables: Table) -> Tex
   section(heading(standing), body)
 }
 
+fn group_title(group: Group) -> Text {
+  "group of {group.members.size.with_commas()} names like {display.name(group.members[0].name.letters)}"
+}
+
 fn group_text(group: Group, confusables: Table) -> Text {
   first = group.members[0].name.letters
   differs = List.filled_by(
@@ -70,7 +74,7 @@ fn group_text(group: Group, confusables: Table) -> Text {
     at => group.members.any(member => member.name.letters[at] != first[at]),
   )
 
-  var text = "\nGroup of {group.members.size.with_commas()} names like {display.name(first)}\n"
+  var text = "\nA {group_title(group)}\n"
   counterparts = group.counterparts()
   for at, member in group.members {
     text.add("  {marked(member.name.letters, differs)}\n    {origin(member)}\n")
@@ -136,17 +140,36 @@ fn entries_where(groups: [Group], is_chosen: fn(Group, Entry) -> Bool) -> List<E
   chosen.sorted_by(entry => (Int(entry.kind), entry.line))
 }
 
-fn review_section(groups: [Group]) -> Text {
-  var body = ""
-  for entry in entries_where(groups, (_, member) => member.name.needs_review()) {
+fn review_section(groups: [Group], confusables: Table) -> Text {
+  doubtful = entries_where(groups, (_, member) => member.name.needs_review())
+  if doubtful.is_empty() { return "" }
+
+  var positions = Map<Shape, Size>()
+  for position, group in groups { positions[group.shape] = position }
+
+  var body = "{review_advice}\n"
+  for entry in doubtful {
     body.add("\n  {display.name(entry.name.letters)}\n    {origin(entry)}\n")
     for doubt in entry.name.doubts {
       body.add("    label \"{display.written_name(doubt.label)}\" {problem_words(doubt.problem)}\n")
     }
+
+    own_group = groups[positions[confusables.shape(entry.name.letters)]]
+    if own_group.members.size > 1 { body.add("    is in the {group_title(own_group)}\n") }
+
+    // Software that follows the old rules would take the name for this one.
+    codec_letters = entry.name.codec_letters else continue
+    position = positions.get(confusables.shape(codec_letters)) else continue
+    body.add("    as the codec reads it, looks like {group_reference(groups[position])}\n")
   }
 
-  if body.is_empty() { return "" }
-  section("Needs review", "{review_advice}\n{body}")
+  section("Needs review", body)
+}
+
+// A name that's alone has no group in the report to point to.
+fn group_reference(group: Group) -> Text {
+  [only] = group.members else return "the {group_title(group)}"
+  "{display.name(only.name.letters)} ({origin(only)})"
 }
 
 const review_advice = """

@@ -28,7 +28,7 @@ test "a report has each section, with different owners first" {
 
     == Different owners ==
 
-    Group of 2 names like mall.com
+    A group of 2 names like mall.com
       m[a][l]l.com
         existing name on line 4, owner "Ann"
       m[а][i]l.com
@@ -43,7 +43,7 @@ test "a report has each section, with different owners first" {
 
     == Different owners, among existing names only ==
 
-    Group of 2 names like ill.net
+    A group of 2 names like ill.net
       [i][l]l.net
         existing name on line 2, owner "Di"
       [l][i]l.net
@@ -66,7 +66,7 @@ test "a report has each section, with different owners first" {
 
     == One owner ==
 
-    Group of 2 names like lamp.org
+    A group of 2 names like lamp.org
       [l]amp.org
         existing name on line 1, owner "Cy"
       [1]amp.org
@@ -99,6 +99,15 @@ test "a doubtful name in a group is sent for review there too, and isn't flagged
   report = report_of([existing("faβ.de", "Ann"), applied("faß.de", "Bob")])
   expect report.contains("  fa[ß].de\n    application on line 2, owner \"Bob\"\n    NEEDS REVIEW")
   expect report.contains("== Needs review ==") and not report.contains("\n    FLAGGED")
+  expect report.ends_with("\n    is in the group of 2 names like faβ.de\n")
+}
+
+test "a doubtful name is shown what it would pass for under the old rules" {
+  entries = [existing("paypal.com", "Ann"), applied("pay\u{ad}pa1.com", "Bob")]
+  expect report_of(entries)
+    .ends_with("reads it, looks like paypal.com (existing name on line 1, owner \"Ann\")\n")
+  expect report_of(entries + [existing("paypai.com", "Cy")])
+    .ends_with("reads it, looks like the group of 2 names like paypal.com\n")
 }
 
 test "an existing name that fails the round trip is listed for review" {
