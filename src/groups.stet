@@ -19,6 +19,8 @@ pub type Group {
   pub readonly shape: Shape,
   pub readonly members: List<Entry>,
   pub readonly standing: Standing,
+  // Names that fail the round trip, and have this shape as the codec reads them.
+  pub readonly namesakes: List<Entry>,
 }
   claim @members.size > 0
   claim (@standing != :one_owner) == has_different_owners(@members)
@@ -31,8 +33,8 @@ pub spec fn has_different_owners(members: [Entry]) -> Bool {
   }
 }
 
-fn Group.new(take shape: Shape, take members: List<Entry>) -> Group {
-  require members.size > 0
+fn Group.new(take shape: Shape, take members: List<Entry>, take namesakes: List<Entry>) -> Group {
+  proved require members.size > 0
   claim result.shape == old shape and result.members == old members
 
   standing: Standing = if members.all(member => member.owner == members[0].owner) {
@@ -43,7 +45,7 @@ fn Group.new(take shape: Shape, take members: List<Entry>) -> Group {
     :already_shared
   }
 
-  Group { shape, members, standing }
+  Group { shape, members, standing, namesakes }
 }
 
 // Within a standing, groups are in the order of their first members. Members keep their order too.
@@ -76,7 +78,11 @@ pub fn group_by_shape(entries: [Entry], confusables: Table) -> List<Group> {
   }
 
   by_shape = entries.group_by(entry => confusables.shape(entry.name.letters))
-  var groups = by_shape.map((shape, members) => Group(shape, members))
+  by_codec_shape = entries
+    .filter(entry => entry.name.codec_letters is not none)
+    .group_by(entry => confusables.shape(entry.name.codec_letters else panic("it was filtered")))
+  var groups =
+    by_shape.map((shape, members) => Group(shape, members, by_codec_shape.get(shape) else []))
   groups.sort_by(group => group.standing.rank)
   groups
 }
@@ -85,7 +91,10 @@ pub type Verdict = flagged | needs_review | own_names_only | no_lookalike
 
 // What to tell the reviewer about an application that's in this group.
 pub fn Group.verdict(self, application: Entry) -> Verdict {
-  claim (result == :needs_review) == (application.name.doubts.size > 0)
+  claim (result == :needs_review)
+    == (application.name.doubts.size > 0
+      or (not has_different_owners(@members)
+        and any other in @namesakes { other.owner != application.owner }))
 
   // Nobody is flagged for resembling only their own names.
   claim if @members.has(application) and result == :flagged {
@@ -102,7 +111,14 @@ pub fn Group.verdict(self, application: Entry) -> Verdict {
 
   if application.name.needs_review() { return :needs_review }
   if @standing != :one_owner { return :flagged }
+  if @rival_namesake(application) is not none { return :needs_review }
   if @members.size > 1 { :own_names_only } else { :no_lookalike }
+}
+
+// Someone else's name that the codec would take for this application, or for a lookalike of it. The
+// table doesn't link the two, so that's no reason to flag it, but it can't be cleared either.
+pub fn Group.rival_namesake(self, application: Entry) -> read Entry? {
+  @namesakes.first_where(other => other.owner != application.owner)
 }
 
 pub fn Group.application_verdicts(self) -> List<Verdict> {

@@ -35,6 +35,12 @@ test "an existing name that fails the round trip is still protected" {
     == :flagged
 }
 
+test "an application isn't cleared if the codec takes someone else's name for it" {
+  decomposed = existing("bu\u{308}cher.nl", "Ann")
+  expect last_verdict([decomposed, applied(each("bücher.nl", "bücher.n1"), "Bob")]) == :needs_review
+  expect last_verdict([decomposed, applied("bücher.nl", "Ann")]) == :no_lookalike
+}
+
 test "different owners come first, and applications first among those" {
   groups = grouped([
     existing("l.a", "Ann"),

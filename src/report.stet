@@ -63,6 +63,15 @@ fn group_section(groups: [Group], standing: Standing, confusables: Table) -> Tex
   section(heading(standing), body)
 }
 
+// An existing name isn't judged, but it does go to review if it fails the round trip.
+fn shown_verdict(group: Group, member: Entry) -> Verdict? {
+  if member.kind == :application or member.name.needs_review() {
+    group.verdict(member)
+  } else {
+    none
+  }
+}
+
 fn group_title(group: Group) -> Text {
   "group of {group.members.size.with_commas()} names like {display.name(group.members[0].name.letters)}"
 }
@@ -78,9 +87,7 @@ fn group_text(group: Group, confusables: Table) -> Text {
   counterparts = group.counterparts()
   for at, member in group.members {
     text.add("  {marked(member.name.letters, differs)}\n    {origin(member)}\n")
-    if member.kind == :application or member.name.needs_review() {
-      text.add("    {verdict_words(group.verdict(member))}\n")
-    }
+    if shown_verdict(group, member) is some(verdict) { text.add("    {verdict_words(verdict)}\n") }
 
     if counterparts[at] != at {
       text.add(comparison(member, group.members[counterparts[at]], confusables))
@@ -141,7 +148,7 @@ fn entries_where(groups: [Group], is_chosen: fn(Group, Entry) -> Bool) -> List<E
 }
 
 fn review_section(groups: [Group], confusables: Table) -> Text {
-  doubtful = entries_where(groups, (_, member) => member.name.needs_review())
+  doubtful = entries_where(groups, (group, member) => shown_verdict(group, member) == :needs_review)
   if doubtful.is_empty() { return "" }
 
   var positions = Map<Shape, Size>()
@@ -156,6 +163,9 @@ fn review_section(groups: [Group], confusables: Table) -> Text {
 
     own_group = groups[positions[confusables.shape(entry.name.letters)]]
     if own_group.members.size > 1 { body.add("    is in the {group_title(own_group)}\n") }
+    if own_group.rival_namesake(entry) is some(other) {
+      body.add("    looks like the codec's reading of {reference(other)}\n")
+    }
 
     // Software that follows the old rules would take the name for this one.
     codec_letters = entry.name.codec_letters else continue
@@ -169,8 +179,10 @@ fn review_section(groups: [Group], confusables: Table) -> Text {
 // A name that's alone has no group in the report to point to.
 fn group_reference(group: Group) -> Text {
   [only] = group.members else return "the {group_title(group)}"
-  "{display.name(only.name.letters)} ({origin(only)})"
+  reference(only)
 }
+
+fn reference(entry: Entry) -> Text { "{display.name(entry.name.letters)} ({origin(entry)})" }
 
 const review_advice = """
   These names couldn't be confirmed, which is no sign of fraud. The codec follows the naming rules
@@ -188,10 +200,7 @@ fn problem_words(problem: Problem) -> Text {
 }
 
 fn no_lookalike_section(groups: [Group]) -> Text {
-  alone = entries_where(
-    groups,
-    (group, member) => member.kind == :application and group.verdict(member) == :no_lookalike,
-  )
+  alone = entries_where(groups, (group, member) => shown_verdict(group, member) == :no_lookalike)
   lines = alone.map(entry => "  {display.name(entry.name.letters)}\n    {origin(entry)}\n")
   section("Applications with no lookalike", lines.join(""))
 }

@@ -110,6 +110,14 @@ test "a doubtful name is shown what it would pass for under the old rules" {
     .ends_with("reads it, looks like the group of 2 names like paypal.com\n")
 }
 
+test "a sound application under review is shown the name that put it there" {
+  report = report_of([existing("faß.de", "Ann"), applied("fass.de", "Bob")])
+  expect report.contains(
+    "\"Bob\"\n    looks like the codec's reading of faß.de (existing name on line 1, "
+  )
+  expect not report.contains("== Applications with no lookalike ==")
+}
+
 test "an existing name that fails the round trip is listed for review" {
   expect report_of([existing("a..com", "Ann")]).contains("owner \"Ann\"\n    label \"\" is empty\n")
 }
