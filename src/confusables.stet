@@ -6,7 +6,7 @@ import ./letters { small }
 pub data Link { left: Char, right: Char, line: Size }
 
 // Whether this row says that these small letters look alike. A row works in both directions.
-pub fn Link.joins(self, a: Char, b: Char) -> Bool {
+fn Link.joins(self, a: Char, b: Char) -> Bool {
   (small(@left) == a and small(@right) == b) or (small(@left) == b and small(@right) == a)
 }
 
@@ -53,9 +53,10 @@ pub spec fn Table.is_chain(self, from: Char, to: Char, steps: [Step]) -> Bool {
   step = steps.last() else return from == to
   before = steps[..steps.size - 1]
   previous = if before.last() is some(earlier) { earlier.letter } else { from }
+  ends = (small(step.link.left), small(step.link.right))
   step.letter == to
     and @links.has(step.link)
-    and step.link.joins(previous, to)
+    and (ends == (previous, to) or ends == (to, previous))
     and @is_chain(from, previous, before)
 }
 
