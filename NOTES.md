@@ -8,6 +8,10 @@
   lookalike, so owners have to match exactly. Account numbers work best.
 - **Should a name that fails the round trip be grouped too?** It is, by its letters as written, so
   that a sound application which resembles it isn't cleared. Its own verdict is always "needs review".
+- **Is review only for names that fail the round trip?** Two other kinds go there, since they'd
+  otherwise be cleared. One has a character that the codec passes but a host name can't hold, such as
+  a space, an underscore or an invisible letter. The other is an application that looks like the
+  codec's reading of someone else's name, as strasse.de does for straße.de.
 
 ## Rules that must always hold
 1. If my table links two names, even through a chain of letters, they end up together. If it doesn't,
@@ -18,3 +22,19 @@
 5. A name that fails the round trip comes to me for review. It's never cleared, and never flagged.
 6. Groups with different owners come first.
 7. No application is left out of the report, and no name or owner can forge or hide a part of it.
+
+## Other rules
+- A label that's written in Unicode is encoded first, and has to decode to what was written.
+- Letter case means a capital and its own small letter. The Kelvin sign isn't k, and ς isn't σ.
+- One dot at the end of a name is ignored, and so are spaces around a cell.
+- A blank name, an empty label or one of over 63 characters goes to review.
+- A blank owner, a missing column or a damaged row stops the run, with its file and line.
+- Existing names go to review too, but they're never flagged and don't change the exit code.
+- Two applications by different owners flag each other, and so does the very same name.
+- Owning one name in a group doesn't excuse resembling another owner's name in it.
+- Groups with different owners and an application come before those of existing names only.
+- A group lists existing names first. Each name is compared with the first, unless it's an
+  application by that same owner and the group has another owner's name to show.
+- An existing name that resembles nothing and passes the round trip isn't listed.
+- Letters are numbered from 1 in the decoded name, dots included.
+- A character that's invisible, or could be taken for the report's own marks, is shown as `<U+202E>`.

@@ -1,0 +1,4 @@
+name,owner
+paypal.com,PayPal
+mall.com,Mall Ltd
+strasse.de,Stadtplan GmbH
