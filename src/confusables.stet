@@ -24,6 +24,25 @@ pub type Table {
     root(@roots, small(link.left)) == root(@roots, small(link.right))
   }
 
+  // Letters are merged if the table links them, and only then.
+  claim every a: Char {
+    every b: Char {
+      (root(@roots, a) == root(@roots, b)) == are_linked(@links, Int(a), Int(b))
+    }
+  }
+
+// Whether some chain of these rows leads from one code point to the other. Such a chain either does
+// without the last row, or crosses it once, in one direction or the other.
+pub spec fn are_linked(links: [Link], a: Int, b: Int) -> Bool {
+  last = links.last() else return a == b
+  rest = links[..links.size - 1]
+  left = Int(small(last.left))
+  right = Int(small(last.right))
+  are_linked(rest, a, b)
+    or (are_linked(rest, a, left) and are_linked(rest, right, b))
+    or (are_linked(rest, a, right) and are_linked(rest, left, b))
+}
+
 // A letter that's past the end of `roots` is in no row, so it only looks like itself.
 fn root(roots: [Size], letter: Char) -> Size { roots.get(Int(letter)) else Int(letter) }
 
@@ -31,7 +50,17 @@ pub fn Table.new(take links: List<Link>) -> Table {
   claim result.links == old links
 
   var sets = graph.UnionFind.new(), edges = List<(Int, Int)>(), end: Size = 0
-  for link in links {
+  for at, link in links {
+    invariant every a: Int {
+      every b: Int {
+        (sets.smallest_in_set(a) == sets.smallest_in_set(b)) == are_linked(links[..at], a, b)
+      }
+    }
+
+    invariant every a: Int {
+      if a >= end { sets.smallest_in_set(a) == a } else { sets.smallest_in_set(a) < end }
+    }
+
     left = Int(small(link.left))
     right = Int(small(link.right))
     _ = sets.union(left, right)
@@ -43,7 +72,53 @@ pub fn Table.new(take links: List<Link>) -> Table {
   Table { links, roots: sets.labels(end), network, costs: List.filled(edges.size, u32(1)) }
 }
 
+// Whether the table links each letter of one name to that letter of the other.
+pub spec fn Table.links_names(self, a: [Char], b: [Char]) -> Bool {
+  a.size == b.size and every at in 0..a.size { are_linked(@links, Int(a[at]), Int(b[at])) }
+}
+
 pub fn Table.shape(self, name: [Char]) -> Shape { name.map(letter => root(@roots, letter)) }
+
+pub proof fn only_linked_names_share_a_shape(confusables: Table, a: [Char], b: [Char]) {
+  claim (confusables.shape(a) == confusables.shape(b)) == confusables.links_names(a, b)
+}
+
+// If no row leads out of a set of letters, then none of them is linked to a letter outside it.
+proof fn links_stay_inside(links: [Link], inside: [Int], a: Int, b: Int) {
+  require every link in links {
+    inside.has(Int(small(link.left))) == inside.has(Int(small(link.right)))
+  }
+
+  claim if are_linked(links, a, b) { inside.has(a) == inside.has(b) }
+
+  last = links.last() else return
+  rest = links[..links.size - 1]
+  links_stay_inside(rest, inside, a, b)
+  links_stay_inside(rest, inside, a, Int(small(last.left)))
+  links_stay_inside(rest, inside, a, Int(small(last.right)))
+  links_stay_inside(rest, inside, Int(small(last.left)), b)
+  links_stay_inside(rest, inside, Int(small(last.right)), b)
+}
+
+// This doesn't take `are_linked` on trust. Names stay apart if one has a letter from a set that no
+// row leads out of, where the other has a letter from outside it.
+pub proof fn unlinked_names_stay_apart(
+  confusables: Table,
+  a: [Char],
+  b: [Char],
+  at: Size,
+  inside: [Int],
+) {
+  require every link in confusables.links {
+    inside.has(Int(small(link.left))) == inside.has(Int(small(link.right)))
+  }
+
+  require at < a.size and at < b.size and inside.has(Int(a[at])) and not inside.has(Int(b[at]))
+  claim confusables.shape(a) != confusables.shape(b)
+
+  links_stay_inside(confusables.links, inside, Int(a[at]), Int(b[at]))
+  only_linked_names_share_a_shape(confusables, a, b)
+}
 
 // One step along a chain: `link` leads from the letter before it to `letter`.
 pub data Step { link: Link, letter: Char }

@@ -1,4 +1,4 @@
-import ./samples { Letter, generated_table, model_distance, table_of }
+import ./samples { Letter, Row, generated_table, model_distance, table_of }
 
 fn look_alike(rows: [Str], a: Str, b: Str) -> Bool {
   confusables = table_of(rows)
@@ -16,11 +16,17 @@ test "a capital in the table stands for its small letter" {
   expect look_alike(["Il"], "mail", "mall")
 }
 
+test "a capital in the table links nothing but its own small letter" {
+  expect not look_alike(["Il"], "i", each("1", "j", "ı", "İ"))
+  expect not look_alike(["\u{212a}x"], "k", "x")  // The Kelvin sign
+  expect look_alike(["Σo"], "σ", "o") and not look_alike(["Σo"], "ς", "o")
+}
+
 test "the last code point can be in the table" {
   expect look_alike(["a\u{10ffff}"], "a", "\u{10ffff}")
 }
 
-test "two letters have one shape just when rows link them" (rows: List<(Letter, Letter)>) {
+test "two letters have one shape just when rows link them" (rows: List<Row>) {
   confusables = generated_table(rows)
   for a in Letter.all {
     for b in Letter.all {
@@ -43,7 +49,7 @@ test "a chain takes a row that union-find didn't need, if that's shorter" {
   expect chain_text(["ab", "bc", "cd", "da"], 'a', 'd') == "d5"
 }
 
-test "linked letters have a chain, and none is shorter" (rows: List<(Letter, Letter)>) {
+test "linked letters have a chain, and none is shorter" (rows: List<Row>) {
   confusables = generated_table(rows)
   for a in Letter.all {
     for b in Letter.all {

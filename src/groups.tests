@@ -1,4 +1,4 @@
-import ./samples { Letter, applied, existing, generated_table, model_distance, table_of }
+import ./samples { Letter, Row, applied, existing, generated_table, model_distance, table_of }
 
 fn grouped(entries: [Entry]) -> List<Group> {
   group_by_shape(entries, table_of(["l1", "1i", "ßβ"]))
@@ -66,10 +66,7 @@ fn Sample.entry(self, line: Size) -> Entry {
   Entry { name, owner: if @is_anns { "Ann" } else { "Bob" }, kind: :application, line }
 }
 
-test "verdicts match a comparison of every pair" (
-  rows: List<(Letter, Letter)>,
-  samples: List<Sample>,
-) {
+test "verdicts match a comparison of every pair" (rows: List<Row>, samples: List<Sample>) {
   entries = List.filled_by(samples.size, index => samples[index].entry(index))
   groups = group_by_shape(entries, generated_table(rows))
   expect groups.sum(group => group.members.size) == entries.size

@@ -6,6 +6,10 @@ import unicode
 // Unicode's own case folding is too generous here. It takes the Kelvin sign for k and a final ς for
 // σ, and those are the very changes that the round trip has to notice.
 pub fn small(letter: Char) -> Char {
+  // No two capitals share a small letter.
+  claim result == letter or unicode.upper_char(result) == letter
+  claim if Int(letter) < 128 { result == letter.lower_ascii() }
+
   lower = unicode.lower_char(letter)
   if unicode.upper_char(lower) == letter { lower } else { letter }
 }

@@ -8,3 +8,11 @@ test "a character that's more than another case of a letter is kept" {
 }
 
 test "a small letter stays as it is" (letter: Char) { expect small(small(letter)) == small(letter) }
+
+test "ignoring case never turns another character into ASCII, or into a capital" {
+  for code in 128..=0x10ffff {
+    letter = Char.of(u32(code)) else continue
+    lower = small(letter)
+    if lower != letter { expect Int(lower) >= 128 and small(lower) == lower }
+  }
+}

@@ -23,29 +23,37 @@ pub fn applied(name: Str, owner: Str) -> Entry {
 }
 
 // Generated tables and names use few letters, so that they often meet.
-pub table Letter | char: Char {
-  a              | 'a'
-  cyrillic_a     | 'а'
-  alpha          | 'α'
-  l              | 'l'
-  one            | '1'
-  i              | 'i'
+pub table Letter | char: Char | capital: Char {
+  a              | 'a'        | 'A'
+  cyrillic_a     | 'а'        | 'А'
+  alpha          | 'α'        | 'Α'
+  l              | 'l'        | 'L'
+  one            | '1'        | '1'
+  i              | 'i'        | 'I'
 }
 
-pub fn generated_table(rows: [(Letter, Letter)]) -> Table {
-  texts = rows.map(((left, right)) => "{left.char}{right.char}")
+pub data Cell { letter: Letter, is_capital: Bool }
+
+pub fn Cell.char(self) -> Char {
+  if @is_capital { @letter.capital } else { @letter.char }
+}
+
+pub type Row = (Cell, Cell)
+
+pub fn generated_table(rows: [Row]) -> Table {
+  texts = rows.map(((left, right)) => "{left.char()}{right.char()}")
   table_of(texts.map(text => text[..]))
 }
 
 // A slow model with no union-find: how few rows lead from one letter to another, if any do.
-pub fn model_distance(rows: [(Letter, Letter)], from: Letter, to: Letter) -> Int? {
+pub fn model_distance(rows: [Row], from: Letter, to: Letter) -> Int? {
   var reached: List<Letter> = [from]
   for distance in 0..Letter.all.size {
     if reached.has(to) { return distance }
     before = copy reached
     for (left, right) in rows {
-      if before.has(left) { reached.push_unique(right) }
-      if before.has(right) { reached.push_unique(left) }
+      if before.has(left.letter) { reached.push_unique(right.letter) }
+      if before.has(right.letter) { reached.push_unique(left.letter) }
     }
   }
 
