@@ -25,18 +25,51 @@ pub data Name {
 pub fn Name.needs_review(self) -> Bool { not @doubts.is_empty() }
 
 pub fn Name.read(written: Str) -> Name {
+  spec parts = written.trim_suffix(".").parts('.')
+  claim result.written == written
+
+  // Every label that didn't pass has a doubt, however many labels there are.
+  claim every label in parts {
+    passed(label.lower_ascii()) or any doubt in result.doubts { doubt.label == label }
+  }
+
+  // A name only has doubts about its own labels, and for a reason.
+  claim every doubt in result.doubts {
+    parts.has(doubt.label) and failed(doubt.label.lower_ascii())
+  }
+
+  // The letters of a name with no doubts are those of all its labels, as the codec decoded them.
+  claim if result.doubts.is_empty() {
+    any texts: List<Text> {
+      texts.size == parts.size
+        and every at in 0..parts.size { passed_as(parts[at].lower_ascii(), texts[at]) }
+        and result.letters == letters_of(texts)
+    }
+  }
+
   var labels = List<Text>(), doubts = List<Doubt>()
-  for label in written.trim_suffix(".").split('.') {
+  for at, label in written.trim_suffix(".").split('.').list() {
+    invariant labels.size == at
+    invariant if doubts.is_empty() {
+      every done in 0..at { passed_as(parts[done].lower_ascii(), labels[done]) }
+    }
+
+    invariant every done in parts[..at] {
+      passed(done.lower_ascii()) or any doubt in doubts { doubt.label == done }
+    }
+
+    invariant every doubt in doubts { parts.has(doubt.label) and failed(doubt.label.lower_ascii()) }
+
     // The codec only knows "xn--" in small letters, and would pass "XN--…" without decoding it.
     reading = read_label(label.lower_ascii())
     labels.push(reading.text)
     if reading.problem is some(problem) { doubts.push(Doubt { label, problem }) }
   }
 
-  decoded = without_case(labels.join("."))
+  decoded = letters_of(labels)
   if doubts.is_empty() { return Name { written, letters: decoded, doubts } }
 
-  recoded = without_case(labels.map(label => as_codec_reads(label)).join("."))
+  recoded = letters_of(labels.map(label => as_codec_reads(label)))
   Name {
     written,
     letters: decoded,
@@ -44,6 +77,8 @@ pub fn Name.read(written: Str) -> Name {
     codec_letters: if recoded == decoded { none } else { recoded },
   }
 }
+
+fn letters_of(labels: [Text]) -> List<Char> { without_case(labels.join(".")) }
 
 fn as_codec_reads(label: Str) -> Text {
   if read_label(label).problem is some(:changed(returned)) { returned } else { label }
@@ -53,14 +88,7 @@ data Reading { text: Text, problem: Problem? }
 
 fn read_label(label: Str) -> Reading {
   // A label only passes if the codec was asked about it, and gave it back.
-  claim if result.problem is none {
-    any call in Idna.round_trip.calls {
-      call.args.label == label
-        and call.result is some(:completed(decoded, encoded))
-        and came_back(label, decoded, encoded)
-        and result.text == decoded
-    }
-  }
+  claim if result.problem is none { passed_as(label, result.text) } else { failed(label) }
 
   if label.is_empty() { return Reading { text: label, problem: :empty } }
 
@@ -77,11 +105,41 @@ fn read_label(label: Str) -> Reading {
 
       // The codec passes any ASCII, and any invisible character that's newer than it is. A name
       // with one of those would match nothing, and so be cleared.
-      unfit = decoded.chars.first_where(is_unfit)
+      unfit = decoded.char_list().first_where(is_unfit)
         else return Reading { text: decoded, problem: none }
       Reading { text: decoded, problem: :unfit(unfit) }
     }
   }
+}
+
+// Whether the codec was asked about this label, and gave a good answer.
+spec fn passed(label: [u8]) -> Bool {
+  any Idna.round_trip(asked) returned answer { asked.bytes == label and is_sound(asked, answer) }
+}
+
+// The same, where that answer decoded the label as `text`.
+spec fn passed_as(label: [u8], text: Str) -> Bool {
+  any Idna.round_trip(asked) returned answer {
+    asked.bytes == label
+      and is_sound(asked, answer)
+      and answer is :completed(decoded, _)
+      and decoded == text
+  }
+}
+
+// Whether no host name could have a label of this length, or the codec gave a bad answer for it.
+spec fn failed(label: [u8]) -> Bool {
+  label.is_empty()
+    or utf8_chars(label).size > 63
+    or any Idna.round_trip(asked) returned answer {
+      asked.bytes == label and not is_sound(asked, answer)
+    }
+}
+
+spec fn is_sound(label: Str, answer: RoundTrip) -> Bool {
+  answer is :completed(decoded, encoded)
+    and came_back(label, decoded, encoded)
+    and not decoded.char_list().any(is_unfit)
 }
 
 // Whether the codec returned the label in the form that it was written in, apart from letter case.

@@ -85,3 +85,36 @@ test "no text breaks the codec's glue" (text: Text, is_encoded: Bool) {
   name = Name.read(if is_encoded { "xn--{text}" } else { text })
   expect name.needs_review() or name.letters.all(letter => letter == '.' or not is_unfit(letter))
 }
+
+// Labels whose fate is known without asking the codec.
+table Label | written: Str    | letters: Str | as_read: Str | passes: Bool {
+  plain     | "Shop"          | "shop"       | "shop"       | true
+  accented  | "BÜCHER"        | "bücher"     | "bücher"     | true
+  encoded   | "XN--P1AI"      | "рф"         | "рф"         | true
+  changed   | "Straße"        | "straße"     | "strasse"    | false
+  newer     | "xn--strae-oqa" | "straße"     | "strasse"    | false
+  damaged   | "xn--9"         | "xn--9"      | "xn--9"      | false
+  spaced    | "a b"           | "a b"        | "a b"        | false
+}
+
+test "a name is read as the sum of its labels" (
+  first: Label,
+  rest: List<Label>,
+  ends_in_dot: Bool,
+) {
+  labels = [first] + rest
+  name =
+    Name.read(labels.map(label => label.written).join(".") + if ends_in_dot { "." } else { "" })
+  expect name.doubts.map(doubt => doubt.label[..])
+    == labels.filter(label => not label.passes).map(label => label.written)
+  expect name.needs_review() == labels.any(label => not label.passes)
+
+  letters = labels.map(label => label.letters).join(".").char_list()
+  as_read = labels.map(label => label.as_read).join(".").char_list()
+  expect name.letters == letters
+  expect name.codec_letters == if as_read == letters { none } else { as_read }
+}
+
+test "a doubt about a late label isn't lost" {
+  expect problems("a.".repeat(each(3, 126, 1000)) + "straße") == [:changed("strasse")]
+}
