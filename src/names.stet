@@ -69,7 +69,11 @@ pub fn Name.read(written: Str) -> Name {
   decoded = letters_of(labels)
   if doubts.is_empty() { return Name { written, letters: decoded, doubts } }
 
-  recoded = letters_of(labels.map(label => as_codec_reads(label)))
+  var recoded = letters_of(labels.map(label => as_codec_reads(label)))
+
+  // The codec reads "com。" as "com.", and that final dot is ignored like any other.
+  if recoded.last() == '.' and decoded.last() != '.' { _ = recoded.pop() }
+
   Name {
     written,
     letters: decoded,

@@ -118,3 +118,14 @@ test "a name is read as the sum of its labels" (
 test "a doubt about a late label isn't lost" {
   expect problems("a.".repeat(each(3, 126, 1000)) + "straße") == [:changed("strasse")]
 }
+
+test "a final dot that only the codec sees is ignored in its reading" {
+  expect Name.read("paypal.com{each("。", "．", "｡")}").codec_letters == "paypal.com".char_list()
+  expect Name.read("paypal.com..").codec_letters is none
+}
+
+test "a label that's too long isn't given to the codec, so it has no other reading" {
+  name = Name.read("pay{"\u{ad}".repeat(60)}pal")
+  expect name.needs_review() and name.codec_letters is none
+  expect Idna.round_trip never called
+}
