@@ -1,5 +1,5 @@
 // Groups names that have the same shape, and decides what that means for each application.
-import ./confusables { Shape, Table }
+import ./confusables { Shape, Table, only_linked_names_share_a_shape }
 import ./names { Name }
 
 pub type Kind = application | existing
@@ -36,8 +36,10 @@ pub spec fn has_different_owners(members: [Entry]) -> Bool {
 fn Group.new(take shape: Shape, take members: List<Entry>, take namesakes: List<Entry>) -> Group {
   proved require members.size > 0
   claim result.shape == old shape and result.members == old members
+  claim result.namesakes == old namesakes
 
-  standing: Standing = if members.all(member => member.owner == members[0].owner) {
+  first_owner = members[0].owner
+  standing: Standing = if members.all(member => member.owner == first_owner) {
     :one_owner
   } else if members.any(member => member.kind == :application) {
     :contested
@@ -46,6 +48,32 @@ fn Group.new(take shape: Shape, take members: List<Entry>, take namesakes: List<
   }
 
   Group { shape, members, standing, namesakes }
+}
+
+spec fn is_read_as(entry: Entry, shape: Shape, confusables: Table) -> Bool {
+  entry.name.codec_letters is some(reading) and confusables.shape(reading) == shape
+}
+
+fn group_by_codec_shape(entries: [Entry], confusables: Table) -> Map<Shape, List<Entry>> {
+  claim every entry in entries {
+    if entry.name.codec_letters is some(reading) {
+      result.get(confusables.shape(reading)) is some(namesakes) and namesakes.has(entry)
+    }
+  }
+
+  claim every shape, namesakes in result {
+    every namesake in namesakes {
+      entries.has(namesake) and is_read_as(namesake, shape, confusables)
+    }
+  }
+
+  var by_shape = Map<Shape, List<Entry>>()
+  for entry in entries {
+    reading = entry.name.codec_letters else continue
+    by_shape.get_or_insert(confusables.shape(reading), []).push(entry)
+  }
+
+  by_shape
 }
 
 // Within a standing, groups are in the order of their first members. Members keep their order too.
@@ -68,6 +96,19 @@ pub fn group_by_shape(entries: [Entry], confusables: Table) -> List<Group> {
     }
   }
 
+  // A group's namesakes are all the names that the codec reads as its shape, and no others.
+  claim every group in result {
+    every entry in entries {
+      if is_read_as(entry, group.shape, confusables) { group.namesakes.has(entry) }
+    }
+  }
+
+  claim every group in result {
+    every namesake in group.namesakes {
+      entries.has(namesake) and is_read_as(namesake, group.shape, confusables)
+    }
+  }
+
   // Groups with different owners come first.
   claim every later in 0..result.size {
     every earlier in 0..later {
@@ -78,9 +119,7 @@ pub fn group_by_shape(entries: [Entry], confusables: Table) -> List<Group> {
   }
 
   by_shape = entries.group_by(entry => confusables.shape(entry.name.letters))
-  by_codec_shape = entries
-    .filter(entry => entry.name.codec_letters is not none)
-    .group_by(entry => confusables.shape(entry.name.codec_letters else panic("it was filtered")))
+  by_codec_shape = group_by_codec_shape(entries, confusables)
   var groups =
     by_shape.map((shape, members) => Group(shape, members, by_codec_shape.get(shape) else []))
   groups.sort_by(group => group.standing.rank)
@@ -113,6 +152,46 @@ pub fn Group.verdict(self, application: Entry) -> Verdict {
   if @standing != :one_owner { return :flagged }
   if @rival_namesake(application) is not none { return :needs_review }
   if @members.size > 1 { :own_names_only } else { :no_lookalike }
+}
+
+// Whether the table links this application to someone else's name, in either file.
+spec fn resembles_a_rival(application: Entry, entries: [Entry], confusables: Table) -> Bool {
+  any other in entries {
+    other.owner != application.owner
+      and confusables.links_names(other.name.letters, application.name.letters)
+  }
+}
+
+// The same, for someone else's name as the codec reads it.
+spec fn is_taken_for_a_rival(application: Entry, entries: [Entry], confusables: Table) -> Bool {
+  any other in entries {
+    other.owner != application.owner
+      and other.name.codec_letters is some(reading)
+      and confusables.links_names(reading, application.name.letters)
+  }
+}
+
+// Rules 3, 4 and 5 of NOTES.md, from the entries and the table's rows to each verdict.
+pub proof fn verdicts_follow_the_table(
+  entries: [Entry],
+  confusables: Table,
+  group: Group,
+  application: Entry,
+) {
+  require group_by_shape(entries, confusables).has(group) and group.members.has(application)
+
+  spec passes = application.name.doubts.is_empty()
+  spec has_rival = resembles_a_rival(application, entries, confusables)
+  claim (group.verdict(application) == :flagged) == (passes and has_rival)
+  claim (group.verdict(application) is :own_names_only | :no_lookalike)
+    == (passes and not has_rival and not is_taken_for_a_rival(application, entries, confusables))
+
+  prove every name: List<Char> {
+    (confusables.shape(name) == group.shape)
+      == confusables.links_names(name, application.name.letters)
+  } by {
+    only_linked_names_share_a_shape(confusables, name, application.name.letters)
+  }
 }
 
 // Someone else's name that the codec would take for this application, or for a lookalike of it. The

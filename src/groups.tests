@@ -1,4 +1,6 @@
-import ./samples { Letter, Row, applied, existing, generated_table, model_distance, table_of }
+import ./samples {
+  Row, Sample, applied, entries_of, existing, generated_table, model_verdict, table_of,
+}
 
 fn grouped(entries: [Entry]) -> List<Group> {
   group_by_shape(entries, table_of(["l1", "1i", "ßβ"]))
@@ -41,6 +43,11 @@ test "an application isn't cleared if the codec takes someone else's name for it
   expect last_verdict([decomposed, applied("bücher.nl", "Ann")]) == :no_lookalike
 }
 
+test "an application holds back another that the codec takes it for, on the same day" {
+  (anns, bobs) = (applied("straße.de", "Ann"), applied("strasse.de", "Bob"))
+  expect verdict_of(bobs, grouped(each([anns, bobs], [bobs, anns]))) == :needs_review
+}
+
 test "different owners come first, and applications first among those" {
   groups = grouped([
     existing("l.a", "Ann"),
@@ -53,40 +60,12 @@ test "different owners come first, and applications first among those" {
   expect groups.map(group => group.members[0].name.written) == ["l.c", "l.b", "l.a"]
 }
 
-data Sample { first: Letter, second: Letter, is_anns: Bool, is_doubtful: Bool }
-
-fn Sample.entry(self, line: Size) -> Entry {
-  doubts: List<names.Doubt> = if @is_doubtful {
-    [names.Doubt { label: "", problem: :empty }]
-  } else {
-    []
-  }
-
-  name = Name { written: "", letters: [@first.char, @second.char], doubts }
-  Entry { name, owner: if @is_anns { "Ann" } else { "Bob" }, kind: :application, line }
-}
-
 test "verdicts match a comparison of every pair" (rows: List<Row>, samples: List<Sample>) {
-  entries = List.filled_by(samples.size, index => samples[index].entry(index))
+  entries = entries_of(samples)
   groups = group_by_shape(entries, generated_table(rows))
   expect groups.sum(group => group.members.size) == entries.size
 
   for index, sample in samples {
-    lookalikes = samples.filter(other => {
-      model_distance(rows, sample.first, other.first) is not none
-        and model_distance(rows, sample.second, other.second) is not none
-    })
-
-    expected: Verdict = if sample.is_doubtful {
-      :needs_review
-    } else if lookalikes.any(other => other.is_anns != sample.is_anns) {
-      :flagged
-    } else if lookalikes.size > 1 {
-      :own_names_only
-    } else {
-      :no_lookalike
-    }
-
-    expect verdict_of(entries[index], groups) == expected
+    expect verdict_of(entries[index], groups) == model_verdict(sample, samples, rows)
   }
 }

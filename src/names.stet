@@ -14,12 +14,14 @@ pub type Problem =
 
 pub data Doubt { label: Text, problem: Problem }
 
-pub data Name {
-  written: Text,
+// Only `Name.read` makes one, so no other module can skip the round trip or drop a doubt.
+pub type Name {
+  pub readonly written: Text,
   // The decoded name, in small letters. With doubts, it's only our best reading.
-  letters: List<Char>,
-  doubts: List<Doubt>,
-  codec_letters: List<Char>? = none,  // What the codec turns `letters` into, if that's different.
+  pub readonly letters: List<Char>,
+  pub readonly doubts: List<Doubt>,
+  // What the codec turns `letters` into, if that's different.
+  pub readonly codec_letters: List<Char>? = none,
 }
 
 pub fn Name.needs_review(self) -> Bool { not @doubts.is_empty() }

@@ -1,6 +1,6 @@
 // Helpers that the tests of several modules share.
 import ./confusables { Link, Table }
-import ./groups { Entry }
+import ./groups { Entry, Kind, Verdict }
 import ./names { Name }
 
 // Makes a table from rows such as "l1". The first is on line 2, below the header.
@@ -40,8 +40,13 @@ pub fn Cell.char(self) -> Char {
 
 pub type Row = (Cell, Cell)
 
+// The last row links two of the endings below.
+pub fn row_texts(rows: [Row]) -> List<Text> {
+  rows.map(((left, right)) => "{left.char()}{right.char()}") + ["ßβ"]
+}
+
 pub fn generated_table(rows: [Row]) -> Table {
-  texts = rows.map(((left, right)) => "{left.char()}{right.char()}")
+  texts = row_texts(rows)
   table_of(texts.map(text => text[..]))
 }
 
@@ -58,4 +63,63 @@ pub fn model_distance(rows: [Row], from: Letter, to: Letter) -> Int? {
   }
 
   none
+}
+
+// A name's last label. Those with the same `look` resemble each other. The codec reads ß as ss.
+pub table Ending | written: Str | letters: Str | look: Str | passes: Bool {
+  plain          | "ss"         | "ss"         | "ss"      | true
+  beta           | "β"          | "β"          | "ß"       | true
+  changed        | "ß"          | "ß"          | "ß"       | false
+  refused        | "xn--ss-"    | "ss"         | "ss"      | false
+}
+
+pub table Owner | text: Str {
+  ann           | "Ann"
+  bob           | "Bob"
+  other_ann     | "ANN"
+}
+
+// A row of either file.
+pub data Sample { first: Cell, second: Cell, ending: Ending, owner: Owner, kind: Kind }
+
+pub fn Sample.written(self) -> Text { "{@first.char()}{@second.char()}.{@ending.written}" }
+
+// Each entry's line is its position in `samples`, from 1.
+pub fn entries_of(samples: [Sample]) -> List<Entry> {
+  List.filled_by(samples.size, index => {
+    sample = samples[index]
+    Entry {
+      name: Name.read(sample.written()),
+      owner: sample.owner.text,
+      kind: sample.kind,
+      line: index + 1,
+    }
+  })
+}
+
+fn Sample.starts_like(self, other: Sample, rows: [Row]) -> Bool {
+  model_distance(rows, @first.letter, other.first.letter) is not none
+    and model_distance(rows, @second.letter, other.second.letter) is not none
+}
+
+pub fn Sample.resembles(self, other: Sample, rows: [Row]) -> Bool {
+  @ending.look == other.ending.look and @starts_like(other, rows)
+}
+
+// A slow model with no shapes or groups, which compares the sample with each of the others.
+pub fn model_verdict(sample: Sample, samples: [Sample], rows: [Row]) -> Verdict {
+  if not sample.ending.passes { return :needs_review }
+
+  rivals = samples.filter(other => other.owner != sample.owner)
+  if rivals.any(rival => sample.resembles(rival, rows)) { return :flagged }
+  if sample.ending == :plain
+      and rivals.any(rival => rival.ending == :changed and sample.starts_like(rival, rows)) {
+    return :needs_review
+  }
+
+  if samples.count(other => sample.resembles(other, rows)) > 1 {
+    :own_names_only
+  } else {
+    :no_lookalike
+  }
 }
