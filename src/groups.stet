@@ -218,6 +218,9 @@ pub fn Group.counterparts(self) -> List<Size> {
     }
   }
 
+  // Any two members can be traced to each other, since each is at most two steps from the first.
+  claim every at in 0..result.size { result[at] == 0 or result[result[at]] == 0 }
+
   first = @members[0]
   rival = @members.find_where(member => member.owner != first.owner)
     else return List.filled(@members.size, 0)
@@ -226,4 +229,17 @@ pub fn Group.counterparts(self) -> List<Size> {
   } else {
     0
   })
+}
+
+// For each position in the group's names, whether any two of them have different letters there.
+pub fn Group.differing_letters(self) -> List<Bool> {
+  claim result.size == @members[0].name.letters.size
+  claim every at in 0..result.size {
+    result[at] == any a in @members {
+      any b in @members { a.name.letters.get(at) != b.name.letters.get(at) }
+    }
+  }
+
+  first = @members[0].name.letters
+  List.filled_by(first.size, at => @members.any(member => member.name.letters.get(at) != first[at]))
 }

@@ -77,12 +77,7 @@ fn group_title(group: Group) -> Text {
 }
 
 fn group_text(group: Group, confusables: Table) -> Text {
-  first = group.members[0].name.letters
-  differs = List.filled_by(
-    first.size,
-    at => group.members.any(member => member.name.letters[at] != first[at]),
-  )
-
+  differs = group.differing_letters()
   var text = "\nA {group_title(group)}\n"
   counterparts = group.counterparts()
   for at, member in group.members {

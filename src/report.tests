@@ -1,4 +1,7 @@
-import ./samples { applied, existing, table_of }
+import ./samples {
+  Letter, Row, Sample, applied, entries_of, existing, generated_table, model_distance,
+  model_verdict, row_texts, table_of,
+}
 
 // Each entry's line is its position in `entries`, from 1.
 fn report_of(entries: [Entry]) -> Text {
@@ -126,4 +129,162 @@ test "every application is in the report, whatever it holds" (rows: List<(Text, 
   report = report_of(rows.map(((name, owner)) => applied(name, owner)))
   for line in 1..=rows.size { expect report.contains("\n    application on line {line}, ") }
   expect not report.chars.any(shown => shown != '\n' and shown.is_unsafe_to_print())
+}
+
+test "a letter is marked and explained, however late it comes in the name and in the group" {
+  names = List.filled_by(60, at => "l".repeat(at) + "1" + "l".repeat(59 - at))
+  report = report_of([existing("l".repeat(60), "Ann")] + names.map(name => applied(name, "Bob")))
+  for at in 0..60 {
+    expect report.contains("\n  {"[l]".repeat(at)}[1]{"[l]".repeat(59 - at)}\n")
+    expect report.contains(
+      "\n      letter {at + 1} is 1 (U+0031)\n        like l (U+006C Latin), by table line 2\n"
+    )
+  }
+}
+
+// The rest of this file reads a generated report as the reviewer would, and checks it against the
+// samples and the table's rows. It uses none of the functions that wrote the report.
+
+// A line of the report, and the lines that belong to it.
+data Block { head: Text, body: List<Text> }
+
+fn blocks(lines: [Text], is_head: fn(Str) -> Bool) -> List<Block> {
+  var found = List<Block>()
+  for line in lines {
+    if is_head(line) {
+      found.push(Block { head: line.trim(), body: [] })
+    } else if not found.is_empty() and not line.is_empty() {
+      found[found.size - 1].body.push(line)
+    }
+  }
+
+  found
+}
+
+fn Block.indented(self, spaces: Int) -> List<Block> {
+  blocks(@body, line => line.size - line.trim_start().size == spaces)
+}
+
+fn number_after(words: Str, line: Str) -> Int {
+  (_, some(rest)) = line.cut_text(words) else panic("the line has a number")
+  rest.cut(',').0.to_int() else panic("the line has a number")
+}
+
+// The position of the sample that a name's block is about.
+fn Block.position(self) -> Int { number_after(" on line ", @body[0]) - 1 }
+
+fn text_of(letters: [Char]) -> Text { letters.map(letter => "{letter}").join("") }
+
+data Scene { rows: List<Row>, samples: List<Sample> }
+
+fn Scene.report(self) -> Block {
+  confusables = generated_table(@rows)
+  text = render(groups.group_by_shape(entries_of(@samples), confusables), confusables)
+  Block { head: "", body: text.lines().map(line => copy line) }
+}
+
+fn Scene.positions_where(self, is_chosen: fn(Sample) -> Bool) -> List<Int> {
+  List.filled_by(@samples.size, at => Int(at)).filter(at => is_chosen(@samples[at]))
+}
+
+// The verdict that the reviewer should see beside a name, if any.
+fn Scene.verdict(self, sample: Sample) -> Verdict? {
+  if sample.kind == :existing and sample.ending.passes { return none }
+  model_verdict(sample, @samples, @rows)
+}
+
+table verdict_line(verdict: Verdict) -> Str {
+  :flagged        => "FLAGGED: could pass for someone else's name"
+  :needs_review   => "NEEDS REVIEW: not cleared, and not accused"
+  :own_names_only => "clear: only resembles its owner's names"
+  :no_lookalike   => "clear: resembles no other name"
+}
+
+test "each group shows its names, their marks, their verdicts and their chains" (scene: Scene) {
+  for group in blocks(
+    scene.report().body,
+    line => line.starts_with("A group of ") or line.starts_with("== "),
+  ) {
+    if group.head.starts_with("== ") { continue }
+    names = group.indented(2)
+    members = names.map(name => scene.samples[name.position()])
+    expect names.map(name => name.position())
+      == scene.positions_where(other => members[0].resembles(other, scene.rows))
+    expect group.head == "A group of {members.size} names like {text_of(members[0].letters())}"
+
+    for at, member in members {
+      expect names[at].head == with_marks(member, members)
+
+      var details = names[at].indented(4)
+      origin_line = details.remove(0).head
+      expect origin_line.starts_with(
+        if member.kind == :application { "application " } else { "existing name " }
+      )
+      expect origin_line.contains(", owner \"{member.owner.text}\"")
+      if scene.verdict(member) is some(verdict) {
+        expect details.remove(0) == Block { head: verdict_line(verdict), body: [] }
+      }
+
+      rival = members.first_where(other => other.owner != member.owner)
+      if rival is some(other) and member.kind == :application and member.owner == members[0].owner {
+        scene.check_comparison(details, member, other)
+      } else if at > 0 {
+        scene.check_comparison(details, member, members[0])
+      } else {
+        expect details == []
+      }
+    }
+  }
+}
+
+fn with_marks(sample: Sample, group: [Sample]) -> Text {
+  var text = ""
+  for at, letter in sample.letters() {
+    is_shared = group.all(other => other.letters()[at] == letter)
+    text.add(if is_shared { "{letter}" } else { "[{letter}]" })
+  }
+
+  text
+}
+
+fn Scene.check_comparison(self, details: [Block], sample: Sample, other: Sample) {
+  (letters, goals) = (sample.letters(), other.letters())
+  other_name = "{text_of(goals)}, owner \"{other.owner.text}\""
+  if letters == goals {
+    expect details == [Block { head: "has the same letters as {other_name}", body: [] }]
+    return
+  }
+
+  expect details.map(detail => detail.head) == ["compared with {other_name}:"]
+  chains = details[0].indented(6)
+  differing = List.filled_by(letters.size, at => at).filter(at => letters[at] != goals[at])
+  expect chains.size == differing.size
+  for index, at in differing {
+    expect chains[index].head.starts_with("letter {at + 1} is {with_code(letters[at])}")
+    @check_chain(chains[index].body, letters[at], goals[at])
+  }
+}
+
+fn with_code(letter: Char) -> Text { "{letter} (U+{Int(letter).hex(4).upper_ascii()}" }
+
+fn letter_of(cell: Char) -> Letter? {
+  Letter.all.first_where(letter => cell == letter.char or cell == letter.capital)
+}
+
+// Looks up each step's line in the table, and follows it.
+fn Scene.check_chain(self, steps: [Text], from: Char, to: Char) {
+  var reached = from
+  for step in steps {
+    cells = row_texts(@rows)[number_after(", by table line ", step) - 2].char_list()
+    ends = cells.map(cell => letter_of(cell)?.char else cell)
+    expect ends.has(reached)
+    reached = if ends[0] == reached { ends[1] } else { ends[0] }
+    expect step.trim().starts_with("like {with_code(reached)}")
+    expect step.ends_with(", which pairs {cells[0]} with {cells[1]}") == (ends != cells)
+  }
+
+  expect reached == to
+  if (letter_of(from), letter_of(to)) is (some(start), some(goal)) {
+    expect model_distance(@rows, start, goal) == steps.size
+  }
 }

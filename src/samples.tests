@@ -84,6 +84,10 @@ pub data Sample { first: Cell, second: Cell, ending: Ending, owner: Owner, kind:
 
 pub fn Sample.written(self) -> Text { "{@first.char()}{@second.char()}.{@ending.written}" }
 
+pub fn Sample.letters(self) -> List<Char> {
+  "{@first.letter.char}{@second.letter.char}.{@ending.letters}".char_list()
+}
+
 // Each entry's line is its position in `samples`, from 1.
 pub fn entries_of(samples: [Sample]) -> List<Entry> {
   List.filled_by(samples.size, index => {
