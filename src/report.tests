@@ -288,3 +288,65 @@ fn Scene.check_chain(self, steps: [Text], from: Char, to: Char) {
     expect model_distance(@rows, start, goal) == steps.size
   }
 }
+
+const headings: List<Text> = [
+  "== Different owners ==",
+  "== Different owners, among existing names only ==",
+  "== Needs review ==",
+  "== One owner ==",
+  "== Applications with no lookalike ==",
+]
+
+// Whether the sample belongs under each of `headings`.
+fn Scene.places(self, sample: Sample) -> List<Bool> {
+  alike = @samples.filter(other => sample.resembles(other, @rows))
+  has_rival = alike.any(other => other.owner != sample.owner)
+  has_application = alike.any(other => other.kind == :application)
+  [
+    has_rival and has_application,
+    has_rival and not has_application,
+    @verdict(sample) == :needs_review,
+    not has_rival and alike.size > 1,
+    @verdict(sample) == :no_lookalike,
+  ]
+}
+
+test "the sections are in order, and each has just its own names" (scene: Scene) {
+  var sections = blocks(scene.report().body, line => line.starts_with("== "))
+  for index, title in headings {
+    expected = scene.positions_where(sample => scene.places(sample)[index])
+    if expected.is_empty() { continue }
+    next = sections.remove(0)
+    expect next.head == title
+    expect next.indented(2).map(name => name.position()).sorted() == expected
+  }
+
+  expect sections == []
+}
+
+test "each name under review is shown the reason" (scene: Scene) {
+  sections = blocks(scene.report().body, line => line.starts_with("== "))
+  review = sections.first_where(each => each.head == "== Needs review ==") else return
+  for name in review.indented(2) {
+    sample = scene.samples[name.position()]
+    expect name.head == text_of(sample.letters())
+    reason = match sample.ending {
+      :changed => "    label \"ß\" came back from the codec as \"ss\""
+      :refused => "    label \"xn--ss-\" was refused by the codec: "
+      :plain | :beta => "    looks like the codec's reading of "
+    }
+
+    expect name.body.any(line => line.starts_with(reason))
+  }
+}
+
+test "the summary counts each verdict" (scene: Scene) {
+  lines = scene.report().body
+  applications = scene.samples.filter(sample => sample.kind == :application)
+  expect lines[0].starts_with("Compared {applications.size} application")
+  expect lines[0].contains(" and {scene.samples.size - applications.size} existing name")
+  for index, verdict in Verdict.all {
+    count = applications.count(sample => scene.verdict(sample) == verdict)
+    expect lines[index + 1].trim() == "{count} {verdict_line(verdict)}"
+  }
+}
