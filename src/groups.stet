@@ -204,6 +204,21 @@ pub fn Group.application_verdicts(self) -> List<Verdict> {
   @members.filter_map(member => if member.kind == :application { @verdict(member) } else { none })
 }
 
+pub fn needs_attention(groups: [Group]) -> Bool {
+  // Only an application can call for attention, and any one that isn't cleared does.
+  claim result == any group in groups {
+    any member in group.members {
+      member.kind == :application and group.verdict(member) is not :own_names_only | :no_lookalike
+    }
+  }
+
+  groups.any(
+    group => group.members.any(
+      member => member.kind == :application and group.verdict(member) is :flagged | :needs_review
+    )
+  )
+}
+
 // For each member, the position of the one that the report compares it with. That's the first, so
 // that any two can be traced through it, unless an application has to be shown another owner's
 // name.

@@ -40,10 +40,10 @@ fn compare(options: Options) -> Outcome {
   entries.append(applications)
 
   found = groups.group_by_shape(entries, confusables)
-  needs_attention = found.any(
-    group => group.application_verdicts().any(verdict => verdict is :flagged | :needs_review)
-  )
-  Outcome { report: report.render(found, confusables), needs_attention }
+  Outcome {
+    report: report.render(found, confusables),
+    needs_attention: groups.needs_attention(found),
+  }
 }
 
 fn main() -> u8 {

@@ -1,5 +1,7 @@
 // These tests run the real main, and the real codec, on a simulated machine.
 import server/scenarios { CommandResult, run_command, start_command, write_file }
+import ./groups { Entry }
+import ./samples { Row, Sample, entries_of, generated_table, model_verdict, row_texts }
 
 fn with_files(applications: Str, scene: fn()) {
   scenarios.run(main, autostart: false, () => {
@@ -45,5 +47,39 @@ test "a report that can't be delivered isn't a success" with scenarios {
     process = start_command("new old table")
     process.close_output()
     expect process.wait_for_exit(1m) == 3
+  })
+}
+
+fn csv_of(samples: [Sample]) -> Text {
+  "name,owner\n" + samples.map(sample => "{sample.written()},{sample.owner.text}\n").join("")
+}
+
+fn below_header(samples: [Sample]) -> List<Entry> {
+  entries_of(samples).map(entry => Entry { ..entry, line: entry.line + 1 })
+}
+
+// report.tests checks what's rendered. This checks that the command gives it all the files' rows.
+test "every row of the three files reaches the report and the exit code" (
+  rows: List<Row>,
+  samples: List<Sample>,
+) with scenarios {
+  applications = samples.filter(sample => sample.kind == :application)
+  existing = samples.filter(sample => sample.kind == :existing)
+  confusables = generated_table(rows)
+  found = groups.group_by_shape(below_header(existing) + below_header(applications), confusables)
+  is_clear = applications.all(
+    sample => model_verdict(sample, samples, rows) is :own_names_only | :no_lookalike
+  )
+  expected = CommandResult {
+    exit_code: if is_clear { 0 } else { 1 },
+    stdout: report.render(found, confusables),
+  }
+
+  scenarios.run(main, autostart: false, () => {
+    write_file("new", csv_of(applications))
+    write_file("old", csv_of(existing))
+    cells = row_texts(rows).map(row => row.chars.map(cell => "{cell}").join(","))
+    write_file("table", "letter,lookalike\n{cells.join("\n")}")
+    expect run_command("new old table") == expected
   })
 }
