@@ -8,3 +8,12 @@ expect identified('\u{301}') == "◌\u{301} (U+0301)"
 test "nothing that's shown can break a line or steer a terminal" (text: Text) {
   expect not "{quoted(text)}{written_name(text)}".chars.any(shown => shown.is_unsafe_to_print())
 }
+
+test "no character that's unsafe to print is ever shown as itself" {
+  for code in 0..=0x10ffff {
+    character = Char.of(u32(code)) else continue
+    if not character.is_unsafe_to_print() { continue }
+    escaped = "<{code_point(character)}>"
+    expect letter(character) == escaped and quoted("{character}") == "\"{escaped}\""
+  }
+}

@@ -131,6 +131,33 @@ test "every application is in the report, whatever it holds" (rows: List<(Text, 
   expect not report.chars.any(shown => shown != '\n' and shown.is_unsafe_to_print())
 }
 
+test "a stranger's text is escaped wherever the report repeats it" {
+  evil = each("\n", "\r", "\u{1b}", "\"", "<", "\u{202e}", "\u{2028}")
+  entries = [
+    existing("l{evil}x.com", "Ann{evil}x"),
+    applied("{evil}{evil}x.com", "Bob{evil}x"),  // This is compared with the one above.
+    applied("L{evil}X.com", "Cy{evil}x"),        // This has the same letters.
+    existing("ss.{evil}x", "Di{evil}x"),
+    applied("ß.{evil}x", "Ed{evil}x"),  // The codec reads this as the one above.
+    applied("ß{evil}x.de", "Flo{evil}x"),
+    existing("faß.de", "Gus{evil}x"),
+    applied("fass.de", "Hal{evil}x"),
+    applied("fresh.com", "Ida{evil}x"),
+  ]
+  confusables = table_of(["L{evil}"])
+  report = render(groups.group_by_shape(entries, confusables), confusables)
+  for place in [
+    "compared with", "same letters", "which pairs", "reads it", "reading of", "no lookalike",
+  ] {
+    expect report.contains(place)
+  }
+
+  expect not report.contains("{evil}x") and not report.contains("{evil}X")
+  expect not report.contains("[{evil}]") and not report.contains("{evil} (U+")
+  expect not report.contains("pairs L with {evil}\n")
+  expect not report.chars.any(shown => shown != '\n' and shown.is_unsafe_to_print())
+}
+
 test "a letter is marked and explained, however late it comes in the name and in the group" {
   names = List.filled_by(60, at => "l".repeat(at) + "1" + "l".repeat(59 - at))
   report = report_of([existing("l".repeat(60), "Ann")] + names.map(name => applied(name, "Bob")))
