@@ -17,3 +17,5 @@ test "no character that's unsafe to print is ever shown as itself" {
     expect letter(character) == escaped and quoted("{character}") == "\"{escaped}\""
   }
 }
+
+expect written_name("a\u{2800}") == "a<U+2800>"

@@ -16,9 +16,15 @@ pub fn small(letter: Char) -> Char {
 
 pub fn without_case(text: Str) -> List<Char> { text.char_list().map(small) }
 
+// Unicode counts these as printable, but they're drawn as a blank: an empty braille pattern, two
+// hieroglyphic blanks, a Khitan filler and a null notehead.
+const blanks: List<Char> = ['\u{2800}', '\u{13441}', '\u{13442}', '\u{16fe4}', '\u{1d159}']
+
 // Whether a reader would see this character. A plain space counts.
 pub fn is_visible(letter: Char) -> Bool {
-  unicode.is_printable(letter) and not unicode.is_default_ignorable(letter)
+  unicode.is_printable(letter)
+    and not unicode.is_default_ignorable(letter)
+    and not blanks.has(letter)
 }
 
 // Whether this character has no place in a label of a host name.

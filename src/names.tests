@@ -76,6 +76,11 @@ test "what the codec passes but a host name can't hold needs review" {
   expect problems("pay{character}pal.com") == [:unfit(character)]
 }
 
+test "a symbol that's drawn as a blank needs review" {
+  blank = each('\u{2800}', '\u{13441}', '\u{13442}', '\u{16fe4}', '\u{1d159}')
+  expect problems("paypal{blank}.com") == [:unfit(blank)]
+}
+
 test "the codec's word isn't taken for it" {
   Idna.round_trip.answer_next(:completed("bücher", "xn--bcher-kvb"))
   expect problems("xn--bcher-kva") == [:changed("xn--bcher-kvb")]
