@@ -39,3 +39,4 @@
 - An existing name that resembles nothing and passes the round trip isn't listed.
 - Letters are numbered from 1 in the decoded name, dots included.
 - A character that's invisible, or could be taken for the report's own marks, is shown as `<U+202E>`.
+  The marks are brackets of any script in a name, and double quotes and `<` anywhere.

@@ -7,7 +7,17 @@ pub fn code_point(letter: Char) -> Text { "U+{Int(letter).hex(4).upper_ascii()}"
 
 // A name can't show a space or a bracket either, since brackets mark its letters.
 pub fn letter(character: Char) -> Text {
-  if character != '.' and is_unfit(character) { "<{code_point(character)}>" } else { "{character}" }
+  is_plain = character == '.' or not (is_unfit(character) or is_like_a_mark(character))
+  if is_plain { "{character}" } else { "<{code_point(character)}>" }
+}
+
+// What could be taken for the quotes around an owner, or for the start of an escape.
+const delimiters: List<Char> = [
+  '"', '“', '”', '\u{201f}', '\u{2033}', '\u{ff02}', '\u{02ba}', '\u{02ee}', '<', '＜',
+]
+
+fn is_like_a_mark(character: Char) -> Bool {
+  delimiters.has(character) or unicode.category(character) is :open_punctuation | :close_punctuation
 }
 
 // Tells a letter from its lookalikes, as in "а (U+0430 Cyrillic)".
@@ -35,7 +45,7 @@ pub fn written_name(text: Str) -> Text { name(text.char_list()) }
 
 pub fn quoted(text: Str) -> Text {
   parts = text.chars.map(character => {
-    is_plain = is_visible(character) and character is not '"' | '<'
+    is_plain = is_visible(character) and not delimiters.has(character)
     if is_plain { "{character}" } else { "<{code_point(character)}>" }
   })
 

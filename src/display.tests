@@ -19,3 +19,9 @@ test "no character that's unsafe to print is ever shown as itself" {
 }
 
 expect written_name("a\u{2800}") == "a<U+2800>"
+
+test "lookalikes of the report's brackets and quotes are escaped too" {
+  expect written_name("p［a］y⁅p⁆al") == "p<U+FF3B>a<U+FF3D>y<U+2045>p<U+2046>al"
+  expect quoted("Bob”, owner “Ann") == "\"Bob<U+201D>, owner <U+201C>Ann\""
+  expect quoted("O’Neill（株）") == "\"O’Neill（株）\""
+}
