@@ -42,6 +42,13 @@ test "a file that can't be used gives no report" with scenarios {
   })
 }
 
+test "a missing argument gives no report" with scenarios {
+  with_files("", () => {
+    run = run_command("new old")
+    expect run.exit_code == 2 and run.stdout == "" and run.stderr.contains("TABLE")
+  })
+}
+
 test "a report that can't be delivered isn't a success" with scenarios {
   with_files("", () => {
     process = start_command("new old table")

@@ -125,6 +125,18 @@ test "an existing name that fails the round trip is listed for review" {
   expect report_of([existing("a..com", "Ann")]).contains("owner \"Ann\"\n    label \"\" is empty\n")
 }
 
+test "a name under review is shown each of its doubts" {
+  long = "a".repeat(64)
+  expect report_of([applied("ß..{long}.a_b.ok.ς", "Ann")]).ends_with("""
+        label "ß" came back from the codec as "ss"
+        label "" is empty
+        label "{long}" is longer than DNS allows
+        label "a<U+005F>b" has U+005F, which doesn't belong in a host name
+        label "ς" came back from the codec as "σ"
+
+    """)
+}
+
 test "every application is in the report, whatever it holds" (rows: List<(Text, Text)>) {
   report = report_of(rows.map(((name, owner)) => applied(name, owner)))
   for line in 1..=rows.size { expect report.contains("\n    application on line {line}, ") }
