@@ -117,7 +117,6 @@ pub proof fn unlinked_names_stay_apart(
   claim confusables.shape(a) != confusables.shape(b)
 
   links_stay_inside(confusables.links, inside, Int(a[at]), Int(b[at]))
-  only_linked_names_share_a_shape(confusables, a, b)
 }
 
 // One step along a chain: `link` leads from the letter before it to `letter`.

@@ -186,10 +186,12 @@ pub proof fn verdicts_follow_the_table(
   claim (group.verdict(application) is :own_names_only | :no_lookalike)
     == (passes and not has_rival and not is_taken_for_a_rival(application, entries, confusables))
 
+  // Having the group's shape is the same as being linked to the application.
   prove every name: List<Char> {
     (confusables.shape(name) == group.shape)
       == confusables.links_names(name, application.name.letters)
   } by {
+    // This is where the table's rows come in.
     only_linked_names_share_a_shape(confusables, name, application.name.letters)
   }
 }

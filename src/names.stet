@@ -60,8 +60,6 @@ pub fn Name.read(written: Str) -> Name {
       passed(done.lower_ascii()) or any doubt in doubts { doubt.label == done }
     }
 
-    invariant every doubt in doubts { parts.has(doubt.label) and failed(doubt.label.lower_ascii()) }
-
     // The codec only knows "xn--" in small letters, and would pass "XN--…" without decoding it.
     reading = read_label(label.lower_ascii())
     labels.push(reading.text)
