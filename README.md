@@ -52,19 +52,34 @@ so it fails some names that are valid today:
 Comparing 50,000 applications with a million names takes about 20 seconds and 1 GB of memory.
 
 ## What's proved
-- Names whose letters the table links, through chains of any length, have the same shape. Every name
-  is in a group, and a group has all the names of its shape and no others.
-- An application is only flagged if its group has another owner's name, and such a name is the one
-  that's chosen to compare it with. If its group has one, it's never cleared.
-- A label only passes if the codec was asked about it and gave it back, apart from letter case. A
-  name that has a doubt recorded against it always gets "needs review".
+The proofs begin at the rows that were read from your files, and end at the groups and verdicts that
+the report is written from.
+
+- Two names have the same shape if the table links each letter of one to that letter of the other,
+  through chains of any length, and only then. Every name is in a group, and a group has all the
+  names of its shape and no others.
+- A name is free of doubts only if the codec was asked about every one of its labels and gave it
+  back, apart from letter case. Its letters are then the ones that the codec decoded. A label is only
+  doubted if it's empty, too long, refused or changed by the codec, or has an unfit character.
+- A name with a doubt always gets "needs review".
+- An application with no doubts is flagged exactly when the table links it to another owner's name,
+  in either file. Such a name is the one that's chosen to compare it with.
+- An application is cleared exactly when it has no doubts, and the table links it neither to another
+  owner's name nor to the codec's reading of one. Working out that reading is only tested.
+- The letters that are chosen for marking are just those in which two names of the group differ. Each
+  name's comparison leads to the group's first name in at most two steps.
 - In the list of groups, those with different owners come first.
+- The groups need attention exactly when one of their applications isn't cleared.
 
 **Checked on every call:** each chain that's shown leads from one letter to the other by rows of your
 table. If it didn't, the program would stop with no report.
 
-**Only tested:** that letters which the table doesn't link stay apart, and that chains are the
-shortest (both against a slow model); Python's side; what counts as letter case; splitting a name
-into labels and gathering their doubts; holding back an application that the codec takes someone
-else's name for; reading the files; the report's text, its marks and the order of its sections; and
-the exit codes.
+**Only tested:**
+- The report's text. Generated reports are read back, and their marks, chains, verdicts, counts and
+  sections are checked against a slow model, which also says that each chain is the shortest.
+- Escaping names and owners, so that they can't forge or hide a part of the report. The lists of
+  blank symbols and of lookalike quotes are made by hand, and may miss some.
+- Reading the files, and the exit codes. Generated files are run through the command.
+- Python's side, and the letters and the codec's reading of a name that fails the round trip.
+- What counts as letter case or as an unfit character, and joining labels with dots. The proofs
+  share those definitions with the code.
