@@ -1,3 +1,4 @@
+import unicode
 import ./samples {
   Row, Sample, applied, entries_of, existing, generated_table, model_verdict, table_of,
 }
@@ -68,4 +69,11 @@ test "verdicts match a comparison of every pair" (rows: List<Row>, samples: List
   for index, sample in samples {
     expect verdict_of(entries[index], groups) == model_verdict(sample, samples, rows)
   }
+}
+
+test "a name that the codec shortens to fit DNS still holds back its twin" {
+  korean = "한국인터넷진흥원".repeat(3)  // As separate jamo, this has 69 characters.
+  (anns, bobs) = each(("pay{"\u{ad}".repeat(60)}pal", "paypal"), (unicode.nfd(korean), korean))
+  expect last_verdict([existing("{anns}.com", "Ann"), applied("{bobs}.com", "Bob")])
+    == :needs_review
 }
