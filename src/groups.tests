@@ -77,3 +77,53 @@ test "a name that the codec shortens to fit DNS still holds back its twin" {
   expect last_verdict([existing("{anns}.com", "Ann"), applied("{bobs}.com", "Bob")])
     == :needs_review
 }
+
+// Names that the codec passes. The last three are nearly as long as DNS allows.
+type Original = plain | accented | korean | greek | many_labels
+
+fn Original.text(self) -> Text {
+  match self {
+    :plain => "paypal.com"
+    :accented => "bücher.de"
+    :korean => "{"한국인터넷진흥원".repeat(3)}.kr"
+    :greek => "{"ἄ".repeat(55)}.gr"
+    :many_labels => "{"a".repeat(61)}.".repeat(4) + "com"
+  }
+}
+
+table Filler  | char: Char {
+  soft_hyphen | '\u{ad}'
+  joiner      | '\u{200d}'
+  mongolian   | '\u{1806}'
+  selector    | '\u{fe0f}'
+}
+
+type Padding = Int where 0 <= it <= 2000
+
+// Ways to write a name differently, all of which the codec undoes.
+type Disguise = capitals | decomposed | full_width | wide_dots | padded(Filler, Padding, at: u8)
+
+fn Disguise.applied_to(self, name: Str) -> Text {
+  match self {
+    :capitals => unicode.upper(name)
+    :decomposed => unicode.nfd(name)
+    :full_width => name.replace("a", "ａ").replace("r", "ｒ")
+    :wide_dots => name.replace(".", "。")
+    :padded(filler, count, at) => {
+      start = name.first_bytes(Int(at))
+      start + "{filler.char}".repeat(count) + name[start.size..]
+    }
+  }
+}
+
+test "however someone else's name is written, the same name isn't cleared" (
+  original: Original,
+  disguises: List<Disguise>,
+) {
+  var written = original.text()
+  for disguise in disguises { written = disguise.applied_to(written) }
+
+  anns = existing(written, "Ann")
+  expect last_verdict([anns, applied(original.text(), "Bob")])
+    == if anns.name.needs_review() { :needs_review } else { :flagged }
+}
