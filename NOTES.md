@@ -27,8 +27,8 @@
 - A label that's written in Unicode is encoded first, and has to decode to what was written.
 - Letter case means a capital and its own small letter. The Kelvin sign isn't k, and ς isn't σ.
 - One dot at the end of a name is ignored, in the codec's reading too, and so are spaces around a cell.
-- A blank name, an empty label or one of over 63 characters goes to review. The codec isn't asked
-  about such a label, so it has no reading of it that could hold back another application.
+- A blank name, an empty label or one of over 63 characters goes to review. If the codec can shorten
+  such a label to fit, its reading still holds back another owner's application.
 - A blank owner, a missing column or a damaged row stops the run, with its file and line.
 - Existing names go to review too, but they're never flagged and don't change the exit code.
 - Two applications by different owners flag each other, and so does the very same name.

@@ -5,7 +5,7 @@ pub type RoundTrip = completed(decoded: Text, encoded: Text) | refused(reason: T
 
 pub port Idna {
   // Decodes a label and encodes it again. The codec only decodes ASCII, so any other label is
-  // encoded first.
+  // encoded first. The label can be of any length.
   round_trip(label: Str) readonly -> RoundTrip
 
   // Decodes what follows "xn--" with none of the codec's rules, to show a label that it refused.

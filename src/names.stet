@@ -84,8 +84,9 @@ pub fn Name.read(written: Str) -> Name {
 
 fn letters_of(labels: [Text]) -> List<Char> { without_case(labels.join(".")) }
 
+// Even a label that's too long as it's written may have a reading, since the codec can shorten it.
 fn as_codec_reads(label: Str) -> Text {
-  if read_label(label).problem is some(:changed(returned)) { returned } else { label }
+  if Idna.round_trip(label) is :completed(decoded, _) { decoded } else { label }
 }
 
 data Reading { text: Text, problem: Problem? }
@@ -95,8 +96,6 @@ fn read_label(label: Str) -> Reading {
   claim if result.problem is none { passed_as(label, result.text) } else { failed(label) }
 
   if label.is_empty() { return Reading { text: label, problem: :empty } }
-
-  // The codec takes quadratic time over a long label, which it could never give back unchanged.
   if label.char_count() > max_label_length { return Reading { text: label, problem: :too_long } }
 
   match Idna.round_trip(label) {

@@ -129,8 +129,9 @@ test "a final dot that only the codec sees is ignored in its reading" {
   expect Name.read("paypal.com..").codec_letters is none
 }
 
-test "a label that's too long isn't given to the codec, so it has no other reading" {
-  name = Name.read("pay{"\u{ad}".repeat(60)}pal")
-  expect name.needs_review() and name.codec_letters is none
-  expect Idna.round_trip never called
+test "a label that's too long needs review, and has a reading if the codec can shorten it" {
+  padded = "pay{"\u{ad}".repeat(each(60, 100_000))}pal"
+  expect problems(padded) == [:too_long]
+  expect Name.read(padded).codec_letters == "paypal".char_list()
+  expect Name.read("ü".repeat(each(64, 252, 253))).codec_letters is none
 }
