@@ -90,3 +90,14 @@ test "every row of the three files reaches the report and the exit code" (
     expect run_command("new old table") == expected
   })
 }
+
+test "a no-break space after an owner doesn't make another customer" with scenarios {
+  with_files("paypa1.com,Ann\u{a0}\n", () => { expect run_command("new old table").exit_code == 0 })
+}
+
+test "a no-break space after an existing name doesn't clear its lookalike" with scenarios {
+  with_files("paypa1.com,Ann\n", () => {
+    write_file("old", "name,owner\npaypal.com\u{a0},Cy\n")
+    expect run_command("new old table").exit_code == 1
+  })
+}
