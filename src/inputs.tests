@@ -11,6 +11,29 @@ test "a spreadsheet's export is read" {
   expect rows_of(text) == ["2|a.com|Ann, Inc", "4|b.com|Bob"]
 }
 
+// Every character that Unicode counts as white space.
+fn spaces() -> List<Char> {
+  ranges = unicode.property_ranges("White_Space") else panic("Unicode has this property")
+  ranges.chunks(2)
+    .list()
+    .flat_map(
+      range => List.filled_by(range[1] - range[0] + 1, at => u32(range[0] + at)).filter_map(Char.of)
+    )
+}
+
+test "no kind of space around a cell changes who owns a name, or leaves it unprotected" {
+  space = each(spaces())
+  (before, after) = each(("{space}", ""), ("", "{space}"), ("{space} ", " {space}"))
+  dot = each("", ".")
+  row = "\"{before}a.com{dot}{after}\",\"{before}Ann Lee{after}\""
+  entry = read_entries("name,owner\n{row}\n", :existing)[0]
+  expect entry.owner == "Ann Lee"
+  expect (entry.name.codec_letters else entry.name.letters) == "a.com".char_list()
+
+  // Ignoring a space doesn't get it past the round trip.
+  expect entry.name.needs_review() == not "{space}".is_blank()
+}
+
 test "a file with no header is refused, so that its first name isn't lost" {
   expect rows_of(each("", "a.com,Ann\n", "name\na.com\n")) fails InvalidRow { line: 1, .. }
 }
