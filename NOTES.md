@@ -26,7 +26,9 @@
 ## Other rules
 - A label that's written in Unicode is encoded first, and has to decode to what was written.
 - Letter case means a capital and its own small letter. The Kelvin sign isn't k, and ς isn't σ.
-- One dot at the end of a name is ignored, in the codec's reading too, and so are spaces around a cell.
+- One dot at the end of a name is ignored, in the codec's reading too.
+- Plain spaces around a cell are ignored. So is any other kind, such as a no-break space, around an
+  owner or around the codec's reading of a name. A name that's written with one still goes to review.
 - A blank name, an empty label or one of over 63 characters goes to review. If the codec can shorten
   such a label to fit, its reading still holds back another owner's application.
 - A blank owner, a missing column or a damaged row stops the run, with its file and line.

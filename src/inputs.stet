@@ -10,8 +10,9 @@ pub data InvalidRow { line: Size, message: Text }
 
 pub fn read_entries(text: Str, kind: Kind) -> List<Entry> {
   var entries = List<Entry>()
-  each_row(text, "name", "owner", (name, owner, line) => {
-    if unicode.trim(owner).is_empty() { fail InvalidRow { line, message: "the owner is blank" } }
+  each_row(text, "name", "owner", (name, owner_cell, line) => {
+    owner = unicode.trim(owner_cell)
+    if owner.is_empty() { fail InvalidRow { line, message: "the owner is blank" } }
     entries.push(Entry { name: Name.read(name), owner, kind, line })
   })
 

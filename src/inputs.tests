@@ -31,7 +31,7 @@ test "no kind of space around a cell changes who owns a name, or leaves it unpro
   expect (entry.name.codec_letters else entry.name.letters) == "a.com".char_list()
 
   // Ignoring a space doesn't get it past the round trip.
-  expect entry.name.needs_review() == not "{space}".is_blank()
+  expect entry.name.needs_review() == (space is not ' ' | '\t' | '\n' | '\u{c}' | '\r')
 }
 
 test "a file with no header is refused, so that its first name isn't lost" {

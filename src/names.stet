@@ -1,4 +1,5 @@
 // Reads a domain name's letters, and insists that each of its labels survives the round trip.
+import unicode
 import ./idna { Idna, RoundTrip }
 import ./letters { is_unfit, without_case }
 
@@ -69,9 +70,9 @@ pub fn Name.read(written: Str) -> Name {
   decoded = letters_of(labels)
   if doubts.is_empty() { return Name { written, letters: decoded, doubts } }
 
-  var recoded = letters_of(labels.map(label => as_codec_reads(label)))
-
-  // The codec reads "com。" as "com.", and that final dot is ignored like any other.
+  // The codec reads "com。" as "com.", and a no-break space as a space. At the ends of its reading,
+  // those are ignored like any others.
+  var recoded = without_case(unicode.trim(labels.map(label => as_codec_reads(label)).join(".")))
   if recoded.last() == '.' and decoded.last() != '.' { _ = recoded.pop() }
 
   Name {
