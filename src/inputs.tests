@@ -65,3 +65,8 @@ test "the starter table catches well-known lookalikes, and keeps plain letters a
   alphabet = "abcdefghjklmnopqrstuvwxyz23456789-."  // The table links i to l on purpose.
   expect Set.of(starter.shape(alphabet.char_list())).size == alphabet.size
 }
+
+test "an owner that can't be seen is blank" {
+  owner = each("\u{200b}", "\u{feff}", "\u{ad}", "\u{200e} \u{200e}", "\u{3164}", "\u{2800}", "\0")
+  expect rows_of("name,owner\na.com,{owner}\n") fails InvalidRow { line: 2, .. }
+}
