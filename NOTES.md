@@ -31,7 +31,7 @@
   owner or around the codec's reading of a name. A name that's written with one still goes to review.
 - A blank name, an empty label or one of over 63 characters goes to review. If the codec can shorten
   such a label to fit, its reading still holds back another owner's application.
-- A blank owner, a missing column or a damaged row stops the run, with its file and line.
+- A blank or invisible owner, a missing column or a damaged row stops the run, with its file and line.
 - Existing names go to review too, but they're never flagged and don't change the exit code.
 - Two applications by different owners flag each other, and so does the very same name.
 - Owning one name in a group doesn't excuse resembling another owner's name in it.

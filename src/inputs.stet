@@ -4,6 +4,7 @@ import csv
 import unicode
 import ./confusables { Link, Table }
 import ./groups { Entry, Kind }
+import ./letters { is_visible }
 import ./names { Name }
 
 pub data InvalidRow { line: Size, message: Text }
@@ -12,7 +13,10 @@ pub fn read_entries(text: Str, kind: Kind) -> List<Entry> {
   var entries = List<Entry>()
   each_row(text, "name", "owner", (name, owner_cell, line) => {
     owner = unicode.trim(owner_cell)
-    if owner.is_empty() { fail InvalidRow { line, message: "the owner is blank" } }
+    if owner.chars.all(character => character == ' ' or not is_visible(character)) {
+      fail InvalidRow { line, message: "the owner is blank" }
+    }
+
     entries.push(Entry { name: Name.read(name), owner, kind, line })
   })
 
