@@ -127,3 +127,10 @@ test "however someone else's name is written, the same name isn't cleared" (
   expect last_verdict([anns, applied(original.text(), "Bob")])
     == if anns.name.needs_review() { :needs_review } else { :flagged }
 }
+
+test "a capital sharp s is linked like its small letter, in a name and in the table" {
+  expect last_verdict([existing("STRAẞE.de", "Ann"), applied("straβe.de", "Bob")]) == :flagged
+
+  entries = [existing("faß.de", "Ann"), applied("fab.de", "Bob")]
+  expect verdict_of(entries[1], group_by_shape(entries, table_of(["ẞB"]))) == :flagged
+}
