@@ -16,3 +16,13 @@ test "ignoring case never turns another character into ASCII, or into a capital"
     if lower != letter { expect Int(lower) >= 128 and small(lower) == lower }
   }
 }
+
+// A sign such as Kelvin's is only a copy of some other capital, and normalizing replaces it.
+test "every capital that has one small letter, and isn't a copy of another, stands for it" {
+  for code in 0..=0x10ffff {
+    capital = Char.of(u32(code)) else continue
+    if not unicode.is_upper(capital) or unicode.nfkc("{capital}") != "{capital}" { continue }
+    [lower] = unicode.lower("{capital}").char_list() else continue
+    expect (capital, small(capital)) == (capital, lower)
+  }
+}
