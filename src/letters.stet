@@ -7,8 +7,11 @@ import unicode
 // σ, and those are the very changes that the round trip has to notice.
 pub fn small(letter: Char) -> Char {
   // No two capitals share a small letter.
-  claim result == letter or unicode.upper_char(result) == letter
+  claim result == letter or letter == if result == 'ß' { 'ẞ' } else { unicode.upper_char(result) }
   claim if Int(letter) < 128 { result == letter.lower_ascii() }
+
+  // Unicode maps ẞ to ß but not back, since the usual capital of ß is SS.
+  if letter == 'ẞ' { return 'ß' }
 
   lower = unicode.lower_char(letter)
   if unicode.upper_char(lower) == letter { lower } else { letter }

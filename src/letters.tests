@@ -3,7 +3,7 @@ expect without_case("BÜCHER.РФ") == "bücher.рф".char_list()
 
 test "a character that's more than another case of a letter is kept" {
   kelvin_sign = '\u{212a}'
-  letter = each(kelvin_sign, 'ς', 'ß', 'ẞ', 'İ', 'ı', 'ſ')
+  letter = each(kelvin_sign, 'ς', 'ß', 'İ', 'ı', 'ſ')
   expect small(letter) == letter
 }
 
@@ -20,9 +20,9 @@ test "ignoring case never turns another character into ASCII, or into a capital"
 // A sign such as Kelvin's is only a copy of some other capital, and normalizing replaces it.
 test "every capital that has one small letter, and isn't a copy of another, stands for it" {
   for code in 0..=0x10ffff {
-    capital = Char.of(u32(code)) else continue
-    if not unicode.is_upper(capital) or unicode.nfkc("{capital}") != "{capital}" { continue }
-    [lower] = unicode.lower("{capital}").char_list() else continue
-    expect (capital, small(capital)) == (capital, lower)
+    letter = Char.of(u32(code)) else continue
+    if not unicode.is_upper(letter) or unicode.nfkc("{letter}") != "{letter}" { continue }
+    [lower] = unicode.lower("{letter}").char_list() else continue
+    expect small(letter) == lower
   }
 }

@@ -19,6 +19,7 @@ expect passes_as("שלום.com", "שלום.com")
 
 test "a label that the codec changes needs review" {
   expect problems("straße.de") == [:changed("strasse")]
+  expect problems("STRAẞE.de") == [:changed("strasse")]
   expect problems("βόλος.gr") == [:changed("βόλοσ")]
   expect problems("ｐaypal.com") == [:changed("paypal")]
   expect problems("pay\u{ad}pal.com") == [:changed("paypal")]
