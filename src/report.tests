@@ -113,6 +113,12 @@ test "a doubtful name is shown what it would pass for under the old rules" {
     .ends_with("reads it, looks like the group of 2 names like paypal.com\n")
 }
 
+test "a doubtful name isn't said to look like itself" {
+  confusables = table_of(["σς"])
+  report = render(groups.group_by_shape([applied("βόλος.gr", "Bob")], confusables), confusables)
+  expect report.ends_with("came back from the codec as \"βόλοσ\"\n")
+}
+
 test "a sound application under review is shown the name that put it there" {
   report = report_of([existing("faß.de", "Ann"), applied("fass.de", "Bob")])
   expect report.contains(
