@@ -395,3 +395,34 @@ test "the summary counts each verdict" (scene: Scene) {
     expect lines[index + 1].trim() == "{count} {verdict_line(verdict)}"
   }
 }
+
+// Names of one letter, where the table may link a letter to what the codec makes of it.
+table Glyph   | char: Char | as_read: Char {
+  sigma       | 'σ'        | 'σ'
+  final_sigma | 'ς'        | 'σ'
+  o           | 'o'        | 'o'
+  wide_o      | 'ｏ'       | 'o'
+}
+
+test "a doubtful name is pointed to the other names that its reading resembles, and to no others" (
+  rows: List<(Glyph, Glyph)>,
+  glyphs: List<Glyph>,
+) {
+  texts = rows.map(((left, right)) => "{left.char}{right.char}")
+  confusables = table_of(texts.map(text => text[..]))
+  entries =
+    List.filled_by(glyphs.size, at => Entry { ..applied("{glyphs[at].char}", "Ann"), line: at + 1 })
+  lines = render(groups.group_by_shape(entries, confusables), confusables).lines()
+  sections = blocks(lines.map(line => copy line), line => line.starts_with("== "))
+  review = sections.first_where(each => each.head == "== Needs review ==") else return
+  for name in review.indented(2) {
+    glyph = glyphs[name.position()]
+    shape = confusables.shape([glyph.as_read])
+    alike = glyphs.filter(other => confusables.shape([other.char]) == shape)
+    pointers = name.body.filter(line => line.starts_with("    as the codec reads it, looks like "))
+
+    // The name's own group is no news.
+    expect pointers.size == if alike.is_empty() or alike.has(glyph) { 0 } else { 1 }
+    expect pointers.all(line => line.contains("like {alike[0].char}"))
+  }
+}
