@@ -164,7 +164,9 @@ fn review_section(groups: [Group], confusables: Table) -> Text {
 
     // Software that follows the old rules would take the name for this one.
     codec_letters = entry.name.codec_letters else continue
-    position = positions.get(confusables.shape(codec_letters)) else continue
+    codec_shape = confusables.shape(codec_letters)
+    if codec_shape == own_group.shape { continue }
+    position = positions.get(codec_shape) else continue
     body.add("    as the codec reads it, looks like {group_reference(groups[position])}\n")
   }
 
