@@ -34,6 +34,10 @@ test "no kind of space around a cell changes who owns a name, or leaves it unpro
   expect entry.name.needs_review() == (space is not ' ' | '\t' | '\n' | '\u{c}' | '\r')
 }
 
+test "other columns may share a heading" {
+  expect rows_of("name,note,owner,{each("note", "Note")}\na.com,x,Ann,y\n") == ["2|a.com|Ann"]
+}
+
 test "a file with no header is refused, so that its first name isn't lost" {
   expect rows_of(each("", "a.com,Ann\n", "name\na.com\n")) fails InvalidRow { line: 1, .. }
 }
