@@ -38,6 +38,29 @@ test "other columns may share a heading" {
   expect rows_of("name,note,owner,{each("note", "Note")}\na.com,x,Ann,y\n") == ["2|a.com|Ann"]
 }
 
+table Heading   | text: Str | cell: Str {
+  names         | "name"    | "a.com"
+  capital_names | " NAME"   | "a.com"
+  owners        | "owner"   | "Ann"
+  notes         | "note"    | "x"
+  capital_notes | "Note"    | "y"
+  blank         | ""        | "z"
+}
+
+test "a file is read just when it has one column of names and one of owners" (
+  others: List<Heading>,
+) {
+  headings = others + each<List<Heading>>([], [:owners, :names])
+  header = headings.map(heading => heading.text).join(",")
+  text = "{header}\n{headings.map(heading => heading.cell).join(",")}\n"
+  if headings.count(heading => heading is :names | :capital_names) == 1
+      and headings.count(heading => heading == :owners) == 1 {
+    expect rows_of(text) == ["2|a.com|Ann"]
+  } else {
+    expect rows_of(text) fails InvalidRow { .. }
+  }
+}
+
 test "a file with no header is refused, so that its first name isn't lost" {
   expect rows_of(each("", "a.com,Ann\n", "name\na.com\n")) fails InvalidRow { line: 1, .. }
 }
