@@ -48,15 +48,25 @@ fn parse_letter(cell: Str) -> Char? {
 // Passes on each row's cells from the two named columns, and the line that the row starts on.
 fn each_row(text: Str, first: Str, second: Str, handle: fn(Str, Str, Size) fails InvalidRow) {
   {
-    var reader = csv.named_reader(text, ',')
-    reader.rename_columns(name => name.trim().lower_ascii())
-    (some(first_at), some(second_at)) = (reader.names.find(first), reader.names.find(second))
+    // `csv.named_reader` would refuse a repeated heading even among the columns that we ignore.
+    var reader = csv.reader(text, ',')
+    _ = reader.next()
+    headings = reader.row.map(cell => cell.trim().lower_ascii())
+    (some(first_at), some(second_at)) = (headings.find(first), headings.find(second))
       else fail InvalidRow {
         line: 1,
         message: "the first row has to name the columns {first} and {second}",
       }
 
+    if headings.count(heading => heading == first or heading == second) > 2 {
+      fail csv.ParseError { line: 1, kind: :duplicate_column }
+    }
+
     while reader.next() {
+      if reader.row.size != headings.size {
+        fail csv.ParseError { line: reader.line, kind: :wrong_cell_count }
+      }
+
       handle(reader.row[first_at].trim(), reader.row[second_at].trim(), reader.line)
     }
   } catch csv.ParseError(e) {
