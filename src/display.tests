@@ -25,3 +25,9 @@ test "lookalikes of the report's brackets and quotes are escaped too" {
   expect quoted("Bob”, owner “Ann") == "\"Bob<U+201D>, owner <U+201C>Ann\""
   expect quoted("O’Neill（株）") == "\"O’Neill（株）\""
 }
+
+test "an owner can't close its quotes with a rarer lookalike" {
+  quote =
+    each('\u{301e}', '\u{2036}', '„', '\u{275e}', '\u{05f4}', '\u{02dd}', '˶', '᳓', '\u{3003}', '🙷')
+  expect quoted("Ann{quote}, written x") == "\"Ann<{code_point(quote)}>, written x\""
+}
