@@ -31,3 +31,19 @@ test "an owner can't close its quotes with a rarer lookalike" {
     each('\u{301e}', '\u{2036}', '„', '\u{275e}', '\u{05f4}', '\u{02dd}', '˶', '᳓', '\u{3003}', '🙷')
   expect quoted("Ann{quote}, written x") == "\"Ann<{code_point(quote)}>, written x\""
 }
+
+// Single quotes, guillemets and corner brackets, none of which looks like a double quote.
+const unlike_ours: Str = "'‘’‚‛＇«»‹›「」『』｢｣﹁﹂﹃﹄"
+
+test "each of Unicode's double quotes is escaped, and so is each other form of a delimiter" {
+  quotes = unicode.property_ranges("Quotation_Mark") else panic("Unicode has this property")
+  for code in 0..=0x10ffff {
+    character = Char.of(u32(code)) else continue
+    text = "{character}"
+    is_quote = quotes.chunks(2).any(range => range[0] <= code <= range[1])
+    if (is_quote and not unlike_ours.contains(text))
+        or unicode.nfkc(text) is "\"" | "<" | "′′" | "\u{2035}\u{2035}" {
+      expect quoted(text) == "\"<{code_point(character)}>\""
+    }
+  }
+}
