@@ -13,7 +13,15 @@ pub fn letter(character: Char) -> Text {
 
 // What could be taken for the quotes around an owner, or for the start of an escape.
 const delimiters: List<Char> = [
-  '"', '“', '”', '\u{201f}', '\u{2033}', '\u{ff02}', '\u{02ba}', '\u{02ee}', '<', '＜',
+  // Quotation marks
+  '"', '“', '”', '\u{201e}', '\u{201f}', '\u{2e42}', '\u{301d}', '\u{301e}', '\u{301f}', '\u{ff02}',
+  // Their ornamental forms
+  '\u{275d}', '\u{275e}', '\u{2760}', '\u{1f676}', '\u{1f677}', '\u{1f678}',
+  // Double primes, accents and other pairs of strokes
+  '\u{2033}', '\u{2036}', '\u{02ba}', '\u{02dd}', '\u{02ee}', '\u{02f5}', '\u{02f6}', '\u{05f4}',
+  '\u{1cd3}', '\u{3003}',
+  // Less-than signs
+  '<', '＜', '\u{fe64}', '\u{02c2}',
 ]
 
 fn is_like_a_mark(character: Char) -> Bool {
