@@ -19,6 +19,7 @@ test "no character that's unsafe to print is ever shown as itself" {
 }
 
 expect written_name("a\u{2800}") == "a<U+2800>"
+expect written_name("a\u{fffc}") == "a<U+FFFC>"
 
 test "lookalikes of the report's brackets and quotes are escaped too" {
   expect written_name("p［a］y⁅p⁆al") == "p<U+FF3B>a<U+FF3D>y<U+2045>p<U+2046>al"

@@ -82,6 +82,11 @@ test "a symbol that's drawn as a blank needs review" {
   expect problems("paypal{blank}.com") == [:unfit(blank)]
 }
 
+test "a mark that has no glyph of its own needs review" {
+  mark = each('\u{2d7f}', '\u{1107f}', '\u{13440}', '\u{1bc9d}')
+  expect problems("paypal{mark}.com") == [:unfit(mark)]
+}
+
 test "the codec's word isn't taken for it" {
   Idna.round_trip.answer_next(:completed("bücher", "xn--bcher-kvb"))
   expect problems("xn--bcher-kva") == [:changed("xn--bcher-kvb")]
