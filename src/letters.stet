@@ -19,9 +19,19 @@ pub fn small(letter: Char) -> Char {
 
 pub fn without_case(text: Str) -> List<Char> { text.char_list().map(small) }
 
-// Unicode counts these as printable, but they're drawn as a blank: an empty braille pattern, two
-// hieroglyphic blanks, a Khitan filler and a null notehead.
-const blanks: List<Char> = ['\u{2800}', '\u{13441}', '\u{13442}', '\u{16fe4}', '\u{1d159}']
+// Unicode counts these as printable, but they're drawn as a blank or not at all.
+const blanks: List<Char> = [
+  '\u{2800}',   // an empty braille pattern
+  '\u{2d7f}',   // a Tifinagh joiner
+  '\u{fffc}',   // the place of an embedded object
+  '\u{1107f}',  // a Brahmi joiner
+  '\u{13440}',  // a hieroglyphic mirror control
+  '\u{13441}',  // a hieroglyphic blank
+  '\u{13442}',  // a hieroglyphic half blank
+  '\u{16fe4}',  // a Khitan filler
+  '\u{1bc9d}',  // a Duployan selector
+  '\u{1d159}',  // a null notehead
+]
 
 // Whether a reader would see this character. A plain space counts.
 pub fn is_visible(letter: Char) -> Bool {
