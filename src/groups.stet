@@ -21,8 +21,16 @@ pub type Group {
   pub readonly standing: Standing,
   // Names that fail the round trip, and have this shape as the codec reads them.
   pub readonly namesakes: List<Entry>,
+  // The first namesake whose owner isn't the first one's. It saves a search for each member.
+  second_owner_at: Size?,
 }
   claim @members.size > 0
+  claim if @second_owner_at is some(at) {
+    at < @namesakes.size and @namesakes[at].owner != @namesakes[0].owner
+  } else {
+    not has_different_owners(@namesakes)
+  }
+
   claim (@standing != :one_owner) == has_different_owners(@members)
   claim (@standing == :contested)
     == (has_different_owners(@members) and any member in @members { member.kind == :application })
@@ -47,7 +55,14 @@ fn Group.new(take shape: Shape, take members: List<Entry>, take namesakes: List<
     :already_shared
   }
 
-  Group { shape, members, standing, namesakes }
+  second_owner_at = find_second_owner(namesakes)
+  Group { shape, members, standing, namesakes, second_owner_at }
+}
+
+// Returns the position of the first entry whose owner isn't that of the very first.
+fn find_second_owner(entries: [Entry]) -> Size? {
+  first = try entries.first()
+  entries.find_where(entry => entry.owner != first.owner)
 }
 
 spec fn is_read_as(entry: Entry, shape: Shape, confusables: Table) -> Bool {
@@ -199,7 +214,14 @@ pub proof fn verdicts_follow_the_table(
 // Someone else's name that the codec would take for this application, or for a lookalike of it. The
 // table doesn't link the two, so that's no reason to flag it, but it can't be cleared either.
 pub fn Group.rival_namesake(self, application: Entry) -> read Entry? {
-  @namesakes.first_where(other => other.owner != application.owner)
+  claim if result is some(rival) {
+    @namesakes.has(rival) and rival.owner != application.owner
+  } else {
+    every other in @namesakes { other.owner == application.owner }
+  }
+
+  first = try @namesakes.first()
+  if first.owner != application.owner { first } else { @namesakes[try @second_owner_at] }
 }
 
 pub fn Group.application_verdicts(self) -> List<Verdict> {
@@ -239,8 +261,7 @@ pub fn Group.counterparts(self) -> List<Size> {
   claim every at in 0..result.size { result[at] == 0 or result[result[at]] == 0 }
 
   first = @members[0]
-  rival = @members.find_where(member => member.owner != first.owner)
-    else return List.filled(@members.size, 0)
+  rival = find_second_owner(@members) else return List.filled(@members.size, 0)
   @members.map(member => if member.kind == :application and member.owner == first.owner {
     rival
   } else {
