@@ -176,6 +176,12 @@ test "a stranger's text is escaped wherever the report repeats it" {
   expect not report.chars.any(shown => shown != '\n' and shown.is_unsafe_to_print())
 }
 
+test "a very long owner isn't repeated for each name in its group" {
+  owner = "M".repeat(10_000)
+  report = report_of([applied("a.com", owner)] + List.filled(20, applied("a.com", "Bob")))
+  expect report.count(owner) == 1
+}
+
 test "a letter is marked and explained, however late it comes in the name and in the group" {
   names = List.filled_by(60, at => "l".repeat(at) + "1" + "l".repeat(59 - at))
   report = report_of([existing("l".repeat(60), "Ann")] + names.map(name => applied(name, "Bob")))
