@@ -1,3 +1,4 @@
+import ./names { Name }
 import ./samples {
   Letter, Row, Sample, applied, entries_of, existing, generated_table, model_distance,
   model_verdict, row_texts, table_of,
@@ -228,11 +229,14 @@ fn text_of(letters: [Char]) -> Text { letters.map(letter => "{letter}").join("")
 
 data Scene { rows: List<Row>, samples: List<Sample> }
 
-fn Scene.report(self) -> Block {
-  confusables = generated_table(@rows)
-  text = render(groups.group_by_shape(entries_of(@samples), confusables), confusables)
+fn report_block(entries: [Entry], confusables: Table) -> Block {
+  text = render(groups.group_by_shape(entries, confusables), confusables)
   Block { head: "", body: text.lines().map(line => copy line) }
 }
+
+fn Block.sections(self) -> List<Block> { blocks(@body, line => line.starts_with("== ")) }
+
+fn Scene.report(self) -> Block { report_block(entries_of(@samples), generated_table(@rows)) }
 
 fn Scene.positions_where(self, is_chosen: fn(Sample) -> Bool) -> List<Int> {
   List.filled_by(@samples.size, at => Int(at)).filter(at => is_chosen(@samples[at]))
@@ -363,7 +367,7 @@ fn Scene.places(self, sample: Sample) -> List<Bool> {
 }
 
 test "the sections are in order, and each has just its own names" (scene: Scene) {
-  var sections = blocks(scene.report().body, line => line.starts_with("== "))
+  var sections = scene.report().sections()
   for index, title in headings {
     expected = scene.positions_where(sample => scene.places(sample)[index])
     if expected.is_empty() { continue }
@@ -376,7 +380,7 @@ test "the sections are in order, and each has just its own names" (scene: Scene)
 }
 
 test "each name under review is shown the reason" (scene: Scene) {
-  sections = blocks(scene.report().body, line => line.starts_with("== "))
+  sections = scene.report().sections()
   review = sections.first_where(each => each.head == "== Needs review ==") else return
   for name in review.indented(2) {
     sample = scene.samples[name.position()]
@@ -418,8 +422,7 @@ test "a doubtful name is pointed to the other names that its reading resembles, 
   confusables = table_of(texts.map(text => text[..]))
   entries =
     List.filled_by(glyphs.size, at => Entry { ..applied("{glyphs[at].char}", "Ann"), line: at + 1 })
-  lines = render(groups.group_by_shape(entries, confusables), confusables).lines()
-  sections = blocks(lines.map(line => copy line), line => line.starts_with("== "))
+  sections = report_block(entries, confusables).sections()
   review = sections.first_where(each => each.head == "== Needs review ==") else return
   for name in review.indented(2) {
     glyph = glyphs[name.position()]
@@ -430,5 +433,20 @@ test "a doubtful name is pointed to the other names that its reading resembles, 
     // The name's own group is no news.
     expect pointers.size == if alike.is_empty() or alike.has(glyph) { 0 } else { 1 }
     expect pointers.all(line => line.contains("like {alike[0].char}"))
+  }
+}
+
+test "however long one row is, it only makes its own listing longer" (scene: Scene) {
+  var entries = entries_of(scene.samples)
+  first = entries.first() else return
+  entries[0] = each(
+    Entry { ..first, owner: "M".repeat(1000) },
+    Entry { ..first, name: Name.read(first.name.written + "\u{ad}".repeat(1000)) },
+  )
+
+  for section in report_block(entries, generated_table(scene.rows)).sections() {
+    for name in section.indented(2) {
+      if name.position() != 0 { expect name.body.all(line => line.size < 200) }
+    }
   }
 }
