@@ -38,6 +38,7 @@
 - Groups with different owners and an application come before those of existing names only.
 - A group lists existing names first. Each name is compared with the first, unless it's an
   application by that same owner and the group has another owner's name to show.
+- If a row's name and owner come to over 512 bytes, other names only refer to it by its line.
 - An existing name that resembles nothing and passes the round trip isn't listed.
 - Letters are numbered from 1 in the decoded name, dots included.
 - A character that's invisible, or could be taken for the report's own marks, is shown as `<U+202E>`.

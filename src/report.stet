@@ -104,7 +104,12 @@ fn marked(name: [Char], differs: [Bool]) -> Text {
 
 // Shows the chain for each letter in which two members of a group differ.
 fn comparison(entry: Entry, other: Entry, confusables: Table) -> Text {
-  other_name = "{display.name(other.name.letters)}, owner {display.quoted(other.owner)}"
+  other_name = if is_too_long_to_repeat(other) {
+    "the {place(other)}"
+  } else {
+    "{display.name(other.name.letters)}, owner {display.quoted(other.owner)}"
+  }
+
   if entry.name.letters == other.name.letters {
     return "    has the same letters as {other_name}\n"
   }
@@ -129,9 +134,18 @@ fn step_text(step: Step) -> Text {
   "{text}, which pairs {display.letter(link.left)} with {display.letter(link.right)}"
 }
 
+// Any number of names may be compared with one row, so a huge one could bury the report.
+fn is_too_long_to_repeat(entry: Entry) -> Bool {
+  entry.name.written.size + entry.owner.size > max_repeated_bytes
+}
+
+const max_repeated_bytes = 512
+
 // Says where to find the entry in the reviewer's files.
+fn place(entry: Entry) -> Text { "{kind_words(entry.kind)} on line {entry.line}" }
+
 fn origin(entry: Entry) -> Text {
-  text = "{kind_words(entry.kind)} on line {entry.line}, owner {display.quoted(entry.owner)}"
+  text = "{place(entry)}, owner {display.quoted(entry.owner)}"
   if entry.name.written.char_list() == entry.name.letters { return text }
   "{text}, written {display.written_name(entry.name.written)}"
 }
@@ -179,7 +193,10 @@ fn group_reference(group: Group) -> Text {
   reference(only)
 }
 
-fn reference(entry: Entry) -> Text { "{display.name(entry.name.letters)} ({origin(entry)})" }
+fn reference(entry: Entry) -> Text {
+  if is_too_long_to_repeat(entry) { return "the {place(entry)}" }
+  "{display.name(entry.name.letters)} ({origin(entry)})"
+}
 
 const review_advice = """
   These names couldn't be confirmed, which is no sign of fraud. The codec follows the naming rules

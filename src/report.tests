@@ -181,6 +181,7 @@ test "a very long owner isn't repeated for each name in its group" {
   owner = "M".repeat(10_000)
   report = report_of([applied("a.com", owner)] + List.filled(20, applied("a.com", "Bob")))
   expect report.count(owner) == 1
+  expect report.count("\n    has the same letters as the application on line 1\n") == 20
 }
 
 test "a letter is marked and explained, however late it comes in the name and in the group" {
