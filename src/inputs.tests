@@ -24,11 +24,12 @@ fn spaces() -> List<Char> {
 test "no kind of space around a cell changes who owns a name, or leaves it unprotected" {
   space = each(spaces())
   (before, after) = each(("{space}", ""), ("", "{space}"), ("{space} ", " {space}"))
-  dot = each("", ".")
-  row = "\"{before}a.com{dot}{after}\",\"{before}Ann Lee{after}\""
+  (written, letters) =
+    each(("a.com", "a.com"), ("a.com.", "a.com"), ("xn--bcher-kva.XN--P1AI", "bücher.рф"))
+  row = "\"{before}{written}{after}\",\"{before}Ann Lee{after}\""
   entry = read_entries("name,owner\n{row}\n", :existing)[0]
   expect entry.owner == "Ann Lee"
-  expect (entry.name.codec_letters else entry.name.letters) == "a.com".char_list()
+  expect (entry.name.codec_letters else entry.name.letters) == letters.char_list()
 
   // Ignoring a space doesn't get it past the round trip.
   expect entry.name.needs_review() == (space is not ' ' | '\t' | '\n' | '\u{c}' | '\r')
