@@ -28,7 +28,7 @@
 - Letter case means a capital and its own small letter. The Kelvin sign isn't k, and ς isn't σ.
 - One dot at the end of a name is ignored, in the codec's reading too.
 - Plain spaces around a cell are ignored. So is any other kind, such as a no-break space, around an
-  owner or around the codec's reading of a name. A name that's written with one still goes to review.
+  owner. A name with another kind around it goes to review, and the codec's reading leaves it out.
 - A blank name, an empty label or one of over 63 characters goes to review. If the codec can shorten
   such a label to fit, its reading still holds back another owner's application.
 - A blank or invisible owner, a missing column or a damaged row stops the run, with its file and line.

@@ -70,9 +70,11 @@ pub fn Name.read(written: Str) -> Name {
   decoded = letters_of(labels)
   if doubts.is_empty() { return Name { written, letters: decoded, doubts } }
 
-  // The codec reads "com。" as "com.", and a no-break space as a space. At the ends of its reading,
-  // those are ignored like any others.
-  var recoded = without_case(unicode.trim(labels.map(label => as_codec_reads(label)).join(".")))
+  // A stray no-break space at either end mustn't keep a label from being decoded.
+  bare = unicode.trim(written).trim_suffix(".").lower_ascii()
+  var recoded = letters_of(bare.split('.').map(label => as_codec_reads(read_label(label).text)))
+
+  // The codec reads "com。" as "com.", and that final dot is ignored like any other.
   if recoded.last() == '.' and decoded.last() != '.' { _ = recoded.pop() }
 
   Name {
