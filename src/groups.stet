@@ -162,6 +162,7 @@ pub fn Group.verdict(self, application: Entry) -> Verdict {
   }
 
   claim if result == :no_lookalike { @members.size == 1 }
+  claim if result == :own_names_only { @members.size > 1 }
 
   if application.name.needs_review() { return :needs_review }
   if @standing != :one_owner { return :flagged }

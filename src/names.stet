@@ -50,6 +50,9 @@ pub fn Name.read(written: Str) -> Name {
     }
   }
 
+  // A name that passed has no second reading, which could hold back someone else's application.
+  claim if result.doubts.is_empty() { result.codec_letters is none }
+
   var labels = List<Text>(), doubts = List<Doubt>()
   for at, label in written.trim_suffix(".").split('.').list() {
     invariant labels.size == at
