@@ -1,11 +1,26 @@
 # Notes
 
 ## Open questions about the spec
+- **Should an added accent or mark go to review?** Not today. A table links one letter to one letter,
+  so it can't say that i with a second dot (U+0307) looks like i, or that Khmer's U+17D2 may not show
+  at all after a Latin letter. paypal.com with such a mark is cleared. Any mark that's left over after
+  normalizing could go to review, unless it's on a letter of its own script.
+- **Should letters that are newer than the codec go to review?** Not today. ᵖaypal.com and 🄿aypal.com
+  pass the round trip, so they're cleared unless the table links them, though today's naming rules
+  read both as paypal.com. Any name that today's normalizing changes could go to review.
+- **Should an existing name with an invisible character in it protect the name without it?** Only if
+  the codec drops that character. With a newer one, such as U+2064, the existing name goes to review
+  and the other is cleared. Names could be compared without such characters too.
+- **Should a stranger's application get the real owner flagged?** It does today. If Ann has paypal.com
+  and applies for paypa1.com, she's flagged once anyone else applies for a lookalike, even one that
+  fails the round trip. She could go to review in that case.
 - **Should `rn` be able to stand for `m`?** The spec merges *letters* by union-find, so a table cell
   holds one character. A longer cell stops the run, rather than being ignored.
 - **Is paypal.net a lookalike of paypal.com?** Not today. Whole names are compared, ending and all.
 - **Are "Acme" and "ACME" one customer?** Not today. Taking two customers for one would hide a
-  lookalike, so owners have to match exactly. Account numbers work best.
+  lookalike, so owners have to match exactly. That goes for Müller with its ü as one character or as
+  two, which look the same in the report. And all rows whose owner is "N/A" are one customer. Account
+  numbers work best.
 - **Should a name that fails the round trip be grouped too?** It is, by its letters as written, so
   that a sound application which resembles it isn't cleared. Its own verdict is always "needs review".
 - **Is review only for names that fail the round trip?** Two other kinds go there, since they'd
@@ -25,13 +40,15 @@
 
 ## Other rules
 - A label that's written in Unicode is encoded first, and has to decode to what was written.
-- Letter case means a capital and its own small letter. The Kelvin sign isn't k, and ς isn't σ.
+- Letter case means a capital and its own small letter. ẞ is ß, but the Kelvin sign isn't k, and ς
+  isn't σ.
 - One dot at the end of a name is ignored, in the codec's reading too.
 - Plain spaces around a cell are ignored. So is any other kind, such as a no-break space, around an
   owner. A name with another kind around it goes to review, and the codec's reading leaves it out.
 - A blank name, an empty label or one of over 63 characters goes to review. If the codec can shorten
   such a label to fit, its reading still holds back another owner's application.
-- A blank or invisible owner, a missing column or a damaged row stops the run, with its file and line.
+- A blank or invisible owner, a damaged row, or a needed column that's missing or repeated stops the
+  run, with its file and line.
 - Existing names go to review too, but they're never flagged and don't change the exit code.
 - Two applications by different owners flag each other, and so does the very same name.
 - Owning one name in a group doesn't excuse resembling another owner's name in it.

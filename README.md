@@ -78,8 +78,10 @@ table. If it didn't, the program would stop with no report.
 - The report's text. Generated reports are read back, and their marks, chains, verdicts, counts and
   sections are checked against a slow model, which also says that each chain is the shortest.
 - Escaping names and owners, so that they can't forge or hide a part of the report. The lists of
-  blank symbols and of lookalike quotes are made by hand, and may miss some.
+  blank symbols and of lookalike quotes are made by hand, and may miss some. Two apostrophes in an
+  owner can still pass for a double quote.
 - Reading the files, and the exit codes. Generated files are run through the command.
 - Python's side, and the letters and the codec's reading of a name that fails the round trip.
+  Generated disguises of someone else's name are checked to hold back an application for it.
 - What counts as letter case or as an unfit character, and joining labels with dots. The proofs
   share those definitions with the code.
