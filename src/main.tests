@@ -101,3 +101,11 @@ test "a no-break space after an existing name doesn't clear its lookalike" with 
     expect run_command("new old table").exit_code == 1
   })
 }
+
+test "a name with an added mark isn't cleared" with scenarios {
+  name = each("paypal\u{17d2}.com", "mi\u{307}crosoft.com", "xn--microsoft-6jf.com")
+  with_files("{name},Mallory\n", () => {
+    run = run_command("new old table")
+    expect run.exit_code == 1 and run.stdout.contains(" 1 NEEDS REVIEW")
+  })
+}
