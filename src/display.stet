@@ -1,7 +1,7 @@
 // Shows letters, names and owners, which strangers chose, so that they can't hide or forge a part
 // of the report. A character that could is written as its code point, as in <U+202E>.
 import unicode
-import ./letters { is_unfit, is_visible }
+import ./letters { is_mark, is_unfit, is_visible }
 
 pub fn code_point(letter: Char) -> Text { "U+{Int(letter).hex(4).upper_ascii()}" }
 
@@ -31,12 +31,7 @@ fn is_like_a_mark(character: Char) -> Bool {
 // Tells a letter from its lookalikes, as in "а (U+0430 Cyrillic)".
 pub fn identified(character: Char) -> Text {
   // An accent that's shown alone needs a dotted circle to sit on.
-  base = if unicode.category(character) is :nonspacing_mark | :spacing_mark | :enclosing_mark {
-    "◌"
-  } else {
-    ""
-  }
-
+  base = if is_mark(character) { "◌" } else { "" }
   "{base}{letter(character)} ({code_point(character)}{script_suffix(character)})"
 }
 

@@ -1,3 +1,5 @@
+import ./samples { characters_with }
+
 const starter_table: Str = embed "../confusables.csv"
 
 fn rows_of(text: Str) -> List<Text> {
@@ -11,18 +13,8 @@ test "a spreadsheet's export is read" {
   expect rows_of(text) == ["2|a.com|Ann, Inc", "4|b.com|Bob"]
 }
 
-// Every character that Unicode counts as white space.
-fn spaces() -> List<Char> {
-  ranges = unicode.property_ranges("White_Space") else panic("Unicode has this property")
-  ranges.chunks(2)
-    .list()
-    .flat_map(
-      range => List.filled_by(range[1] - range[0] + 1, at => u32(range[0] + at)).filter_map(Char.of)
-    )
-}
-
 test "no kind of space around a cell changes who owns a name, or leaves it unprotected" {
-  space = each(spaces())
+  space = each(characters_with("White_Space"))
   (before, after) = each(("{space}", ""), ("", "{space}"), ("{space} ", " {space}"))
   (written, letters) =
     each(("a.com", "a.com"), ("a.com.", "a.com"), ("xn--bcher-kva.XN--P1AI", "bücher.рф"))

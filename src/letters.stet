@@ -45,3 +45,19 @@ pub fn is_unfit(character: Char) -> Bool {
   if Int(character) >= 128 { return not is_visible(character) }
   character is not 'a'..='z' | 'A'..='Z' | '0'..='9' | '-'
 }
+
+// Whether the character at `at` is a combining mark that doesn't belong to its letter. It only
+// belongs if it has a script, which is that of the nearest character before it that isn't a mark.
+pub spec fn is_stray_mark(label: [Char], at: Int) -> Bool {
+  0 <= at < label.size
+    and is_mark(label[at])
+    and (unicode.script(label[at]) is :common | :inherited | :unknown or not any base in 0..at {
+      not is_mark(label[base])
+        and unicode.script(label[base]) == unicode.script(label[at])
+        and every between in (base + 1)..at { is_mark(label[between]) }
+    })
+}
+
+pub fn is_mark(character: Char) -> Bool {
+  unicode.category(character) is :nonspacing_mark | :spacing_mark | :enclosing_mark
+}

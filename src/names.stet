@@ -1,7 +1,7 @@
 // Reads a domain name's letters, and insists that each of its labels survives the round trip.
 import unicode
 import ./idna { Idna, RoundTrip }
-import ./letters { is_unfit, without_case }
+import ./letters { is_stray_mark, is_unfit, without_case }
 
 const max_label_length = 63  // This is the limit of DNS.
 
@@ -149,6 +149,7 @@ spec fn is_sound(label: Str, answer: RoundTrip) -> Bool {
   answer is :completed(decoded, encoded)
     and came_back(label, decoded, encoded)
     and not decoded.char_list().any(is_unfit)
+    and every at in 0..decoded.char_list().size { not is_stray_mark(decoded.char_list(), at) }
 }
 
 // Whether the codec returned the label in the form that it was written in, apart from letter case.

@@ -1,4 +1,5 @@
 // These tests call the real codec, unless they set its answer.
+import ./samples { characters_with }
 
 fn text_of(letters: [Char]) -> Text { letters.map(letter => "{letter}").join("") }
 
@@ -140,4 +141,12 @@ test "a label that's too long needs review, and has a reading if the codec can s
   expect problems(padded) == [:too_long]
   expect Name.read(padded).codec_letters == "paypal".char_list()
   expect Name.read("ü".repeat(each(64, 252, 253))).codec_letters is none
+}
+
+test "no mark in Unicode passes on a Latin letter, on a digit or at the start of a label" {
+  for mark in characters_with("M") {
+    for written in ["q{mark}.com", "1{mark}.com", "भारत.{mark}"] {
+      expect Name.read(written).needs_review()
+    }
+  }
 }

@@ -1,4 +1,5 @@
 // Helpers that the tests of several modules share.
+import unicode
 import ./confusables { Link, Table }
 import ./groups { Entry, Kind, Verdict }
 import ./names { Name }
@@ -20,6 +21,16 @@ pub fn existing(name: Str, owner: Str) -> Entry {
 
 pub fn applied(name: Str, owner: Str) -> Entry {
   Entry { ..existing(name, owner), kind: :application }
+}
+
+// Every character that has this Unicode property.
+pub fn characters_with(property: Str) -> List<Char> {
+  ranges = unicode.property_ranges(property) else panic("Unicode has this property")
+  ranges.chunks(2)
+    .list()
+    .flat_map(
+      range => List.filled_by(range[1] - range[0] + 1, at => u32(range[0] + at)).filter_map(Char.of)
+    )
 }
 
 // Generated tables and names use few letters, so that they often meet.
