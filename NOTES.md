@@ -1,10 +1,6 @@
 # Notes
 
 ## Open questions about the spec
-- **Should an added accent or mark go to review?** Not today. A table links one letter to one letter,
-  so it can't say that i with a second dot (U+0307) looks like i, or that Khmer's U+17D2 may not show
-  at all after a Latin letter. paypal.com with such a mark is cleared. Any mark that's left over after
-  normalizing could go to review, unless it's on a letter of its own script.
 - **Should letters that are newer than the codec go to review?** Not today. ᵖaypal.com and 🄿aypal.com
   pass the round trip, so they're cleared unless the table links them, though today's naming rules
   read both as paypal.com. Any name that today's normalizing changes could go to review.
@@ -37,11 +33,15 @@
 5. A name that fails the round trip comes to me for review. It's never cleared, and never flagged.
 6. Groups with different owners come first.
 7. No application is left out of the report, and no name or owner can forge or hide a part of it.
+8. A name with a stray mark always comes to me for review.
 
 ## Other rules
 - A label that's written in Unicode is encoded first, and has to decode to what was written.
 - Letter case means a capital and its own small letter. ẞ is ß, but the Kelvin sign isn't k, and ς
   isn't σ.
+- A combining mark is stray unless it's of the same script as the nearest character before it in its
+  decoded label that isn't a mark. A mark of no one script, such as U+0307 or an Arabic vowel sign, is
+  always stray, and so is one that begins a label. The report names a label's first.
 - One dot at the end of a name is ignored, in the codec's reading too.
 - Plain spaces around a cell are ignored. So is any other kind, such as a no-break space, around an
   owner. A name with another kind around it goes to review, and the codec's reading leaves it out.

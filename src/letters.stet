@@ -1,4 +1,4 @@
-// Letter case as domain names ignore it, and which characters can be seen.
+// Letter case as domain names ignore it, which characters can be seen, and which marks are stray.
 import unicode
 
 // Returns the small letter that `letter` is the capital of, or else `letter` itself.
@@ -56,6 +56,36 @@ pub spec fn is_stray_mark(label: [Char], at: Int) -> Bool {
         and unicode.script(label[base]) == unicode.script(label[at])
         and every between in (base + 1)..at { is_mark(label[between]) }
     })
+}
+
+// For each character of a label, whether it's a stray mark.
+pub fn stray_marks(label: [Char]) -> List<Bool> {
+  claim result.size == label.size
+  claim every at in 0..label.size { result[at] == is_stray_mark(label, at) }
+
+  var strays = List<Bool>(), base: Size? = none
+  for at, character in label {
+    invariant strays.size == at
+    invariant every done in 0..at { strays[done] == is_stray_mark(label, done) }
+    invariant if base is some(found) { found < at and not is_mark(label[found]) }
+    invariant every done in 0..at {
+      is_mark(label[done]) or (base is some(found) and done <= found)
+    }
+
+    if is_mark(character) {
+      strays.push(not (base is some(found) and share_a_script(label[found], character)))
+    } else {
+      strays.push(false)
+      base = at
+    }
+  }
+
+  strays
+}
+
+fn share_a_script(a: Char, b: Char) -> Bool {
+  script = unicode.script(a)
+  script == unicode.script(b) and script is not :common | :inherited | :unknown
 }
 
 pub fn is_mark(character: Char) -> Bool {

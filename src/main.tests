@@ -109,3 +109,74 @@ test "a name with an added mark isn't cleared" with scenarios {
     expect run.exit_code == 1 and run.stdout.contains(" 1 NEEDS REVIEW")
   })
 }
+
+// Runs the command on these rows, with a table that links l to 1 and o to 0.
+fn expect_report(applications: Str, existing: Str, exit_code: u8, report: Str) {
+  scenarios.run(main, autostart: false, () => {
+    write_file("new", "name,owner\n{applications}")
+    write_file("old", "name,owner\n{existing}")
+    write_file("table", "letter,lookalike\nl,1\no,0\n")
+    expect run_command("new old table") == CommandResult { exit_code, stdout: report }
+  })
+}
+
+test "ordinary Hindi, Khmer, Thai and Vietnamese names are clear" with scenarios {
+  applications = "भारत.com,Asha\nខ្មែរ.com,Dara\nที่นี่.com,Niran\nviệt.vn,Linh\n"
+  expect_report(applications, "", 0, """
+    Compared 4 applications and 0 existing names. Of the applications:
+          0 FLAGGED: could pass for someone else's name
+          0 NEEDS REVIEW: not cleared, and not accused
+          0 clear: only resembles its owner's names
+          4 clear: resembles no other name
+
+    == Applications with no lookalike ==
+      भारत.com
+        application on line 2, owner "Asha"
+      ខ្មែរ.com
+        application on line 3, owner "Dara"
+      ที่นี่.com
+        application on line 4, owner "Niran"
+      việt.vn
+        application on line 5, owner "Linh"
+
+    """)
+}
+
+test "names with stray marks are grouped by their own letters, and aren't flagged" with scenarios {
+  applications = "l\u{17d2}ink.com,Bob\n"
+  expect_report(applications, "1\u{17d2}ink.com,Ann\n", 1, """
+    Compared 1 application and 1 existing name. Of the applications:
+          0 FLAGGED: could pass for someone else's name
+          1 NEEDS REVIEW: not cleared, and not accused
+          0 clear: only resembles its owner's names
+          0 clear: resembles no other name
+
+    == Different owners ==
+
+    A group of 2 names like 1\u{17d2}ink.com
+      [1]\u{17d2}ink.com
+        existing name on line 2, owner "Ann"
+        NEEDS REVIEW: not cleared, and not accused
+      [l]\u{17d2}ink.com
+        application on line 2, owner "Bob"
+        NEEDS REVIEW: not cleared, and not accused
+        compared with 1\u{17d2}ink.com, owner "Ann":
+          letter 1 is l (U+006C Latin)
+            like 1 (U+0031), by table line 2
+
+    == Needs review ==
+    These names couldn't be confirmed, which is no sign of fraud. The codec follows the naming rules
+    of 2003, so it fails some names that are valid today.
+
+      l\u{17d2}ink.com
+        application on line 2, owner "Bob"
+        label "l\u{17d2}ink" has U+17D2, a mark that doesn't belong to its letter
+        is in the group of 2 names like 1\u{17d2}ink.com
+
+      1\u{17d2}ink.com
+        existing name on line 2, owner "Ann"
+        label "1\u{17d2}ink" has U+17D2, a mark that doesn't belong to its letter
+        is in the group of 2 names like 1\u{17d2}ink.com
+
+    """)
+}

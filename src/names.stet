@@ -1,7 +1,7 @@
 // Reads a domain name's letters, and insists that each of its labels survives the round trip.
 import unicode
 import ./idna { Idna, RoundTrip }
-import ./letters { is_stray_mark, is_unfit, without_case }
+import ./letters { is_stray_mark, is_unfit, stray_marks, without_case }
 
 const max_label_length = 63  // This is the limit of DNS.
 
@@ -12,6 +12,7 @@ pub type Problem =
   | refused(reason: Text)
   | changed(came_back: Text)
   | unfit(character: Char)
+  | stray_mark(mark: Char)
 
 pub data Doubt { label: Text, problem: Problem }
 
@@ -112,13 +113,17 @@ fn read_label(label: Str) -> Reading {
         return Reading { text: best_reading(label), problem: :changed(returned) }
       }
 
-      // The codec passes any ASCII, and any invisible character that's newer than it is. A name
-      // with one of those would match nothing, and so be cleared.
-      unfit = decoded.char_list().first_where(is_unfit)
-        else return Reading { text: decoded, problem: none }
-      Reading { text: decoded, problem: :unfit(unfit) }
+      Reading { text: decoded, problem: missed_by_codec(decoded) }
     }
   }
+}
+
+// The codec passes any ASCII, any character that's newer than it is, and a mark on any letter. A
+// name that's disguised by one of those would match nothing, and so be cleared.
+fn missed_by_codec(decoded: Str) -> Problem? {
+  characters = decoded.char_list()
+  if characters.first_where(is_unfit) is some(unfit) { return :unfit(unfit) }
+  :stray_mark(characters[try stray_marks(characters).find(true)])
 }
 
 // Whether the codec was asked about this label, and gave a good answer.

@@ -150,3 +150,27 @@ test "no mark in Unicode passes on a Latin letter, on a digit or at the start of
     }
   }
 }
+
+test "the first mark that doesn't belong to its letter is named" {
+  (written, mark) = each(
+    ("paypal\u{17d2}.com", '\u{17d2}'),
+    ("xn--microsoft-6jf.com", '\u{307}'),
+    ("q\u{17d2}q\u{307}.com", '\u{17d2}'),
+    ("ក\u{17d2}q\u{17b6}.com", '\u{17b6}'),  // The Khmer letter isn't the nearest.
+    ("ក\u{17b6}\u{e31}.com", '\u{e31}'),     // A Thai mark follows a Khmer one.
+    ("ក.\u{17d2}ក", '\u{17d2}'),             // It begins a label.
+    ("ب\u{64e}ب.com", '\u{64e}'),            // Arabic shares this vowel with Syriac.
+    ("1\u{1d165}.com", '\u{1d165}'),         // Neither has a script.
+  )
+  expect problems(written) == [:stray_mark(mark)]
+}
+
+test "whole letters pass, and so do marks on a letter of their own script" {
+  written = each("भारत.com", "हिंदी.com", "ខ្មែរ.com", "ที่นี่.com", "việt.vn", "ü.de", "о\u{483}.рф")
+  expect passes_as(written, written)
+}
+
+test "a stray mark is only the reason if there's no other" {
+  expect problems("ß\u{17d2}") == [:changed("ss\u{17d2}")]
+  expect problems("l\u{17d2}_") == [:unfit('_')]
+}
