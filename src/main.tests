@@ -180,3 +180,11 @@ test "names with stray marks are grouped by their own letters, and aren't flagge
 
     """)
 }
+
+test "a name with a styled letter isn't cleared" with scenarios {
+  name = each("ᵖaypal.com", "🄿aypal.com", "xn--aypal-c463d.com")
+  with_files("{name},Mallory\n", () => {
+    run = run_command("new old table")
+    expect run.exit_code == 1 and run.stdout.contains(" 1 NEEDS REVIEW")
+  })
+}
