@@ -154,6 +154,7 @@ spec fn is_sound(label: Str, answer: RoundTrip) -> Bool {
   answer is :completed(decoded, encoded)
     and came_back(label, decoded, encoded)
     and not decoded.char_list().any(is_unfit)
+    and unicode.nfkc(decoded) == decoded
     and every at in 0..decoded.char_list().size { not is_stray_mark(decoded.char_list(), at) }
 }
 

@@ -1,4 +1,5 @@
 // These tests call the real codec, unless they set its answer.
+import unicode
 import ./samples { characters_with }
 
 fn text_of(letters: [Char]) -> Text { letters.map(letter => "{letter}").join("") }
@@ -173,4 +174,13 @@ test "whole letters pass, and so do marks on a letter of their own script" {
 test "a stray mark is only the reason if there's no other" {
   expect problems("ß\u{17d2}") == [:changed("ss\u{17d2}")]
   expect problems("l\u{17d2}_") == [:unfit('_')]
+}
+
+test "no character in Unicode passes if today's normalizing would change it" {
+  for character in characters_with("Assigned") {
+    if unicode.nfkc("{character}") == "{character}" { continue }
+    for written in ["{character}.com", "q{character}.com"] {
+      expect Name.read(written).needs_review()
+    }
+  }
 }
