@@ -1,9 +1,6 @@
 # Notes
 
 ## Open questions about the spec
-- **Should letters that are newer than the codec go to review?** Not today. ᵖaypal.com and 🄿aypal.com
-  pass the round trip, so they're cleared unless the table links them, though today's naming rules
-  read both as paypal.com. Any name that today's normalizing changes could go to review.
 - **Should an existing name with an invisible character in it protect the name without it?** Only if
   the codec drops that character. With a newer one, such as U+2064, the existing name goes to review
   and the other is cleared. Names could be compared without such characters too.
@@ -33,7 +30,8 @@
 5. A name that fails the round trip comes to me for review. It's never cleared, and never flagged.
 6. Groups with different owners come first.
 7. No application is left out of the report, and no name or owner can forge or hide a part of it.
-8. A name with a stray mark always comes to me for review.
+8. A name with a stray mark, or one that today's normalizing (NFKC) would change, always comes to me
+   for review.
 
 ## Other rules
 - A label that's written in Unicode is encoded first, and has to decode to what was written.
@@ -42,6 +40,8 @@
 - A combining mark is stray unless it's of the same script as the nearest character before it in its
   decoded label that isn't a mark. A mark of no one script, such as U+0307 or an Arabic vowel sign, is
   always stray, and so is one that begins a label. The report names a label's first.
+- A label gets one reason for review. Its length and the round trip come first, then a character that
+  a host name can't hold, then today's normalizing, and then a stray mark.
 - One dot at the end of a name is ignored, in the codec's reading too.
 - Plain spaces around a cell are ignored. So is any other kind, such as a no-break space, around an
   owner. A name with another kind around it goes to review, and the codec's reading leaves it out.

@@ -12,6 +12,7 @@ pub type Problem =
   | refused(reason: Text)
   | changed(came_back: Text)
   | unfit(character: Char)
+  | unnormalized(read_as: List<Char>)
   | stray_mark(mark: Char)
 
 pub data Doubt { label: Text, problem: Problem }
@@ -123,6 +124,10 @@ fn read_label(label: Str) -> Reading {
 fn missed_by_codec(decoded: Str) -> Problem? {
   characters = decoded.char_list()
   if characters.first_where(is_unfit) is some(unfit) { return :unfit(unfit) }
+
+  normalized = unicode.nfkc(decoded)
+  if normalized != decoded { return :unnormalized(without_case(normalized)) }
+
   :stray_mark(characters[try stray_marks(characters).find(true)])
 }
 

@@ -171,9 +171,11 @@ test "whole letters pass, and so do marks on a letter of their own script" {
   expect passes_as(written, written)
 }
 
-test "a stray mark is only the reason if there's no other" {
+test "a label has one reason: the codec's, an unfit character, normalizing, then a stray mark" {
   expect problems("ß\u{17d2}") == [:changed("ss\u{17d2}")]
-  expect problems("l\u{17d2}_") == [:unfit('_')]
+  expect problems("ᵖß") == [:changed("ᵖss")]
+  expect problems(each("l\u{17d2}_", "ᵖ_")) == [:unfit('_')]
+  expect problems("l\u{17d2}ᵖ") == [:unnormalized("l\u{17d2}p".char_list())]
 }
 
 test "no character in Unicode passes if today's normalizing would change it" {
@@ -183,4 +185,15 @@ test "no character in Unicode passes if today's normalizing would change it" {
       expect Name.read(written).needs_review()
     }
   }
+}
+
+test "a label that today's normalizing changes keeps its letters, and is shown how it's read" {
+  (written, letters, read_as) = each(
+    ("ᵖaypal", "ᵖaypal", "paypal"),
+    ("xn--aypal-c463d", "🄿aypal", "paypal"),  // Normalizing makes this a capital.
+    // These two Kirat Rai letters only change when they're together.
+    ("\u{16d63}\u{16d67}", "\u{16d63}\u{16d67}", "\u{16d69}"),
+  )
+  expect problems(written) == [:unnormalized(read_as.char_list())]
+  expect text_of(Name.read(written).letters) == letters
 }

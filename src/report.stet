@@ -210,6 +210,7 @@ fn problem_words(problem: Problem) -> Text {
     :refused(reason) => "was refused by the codec: {display.quoted(reason)}"
     :changed(came_back) => "came back from the codec as \"{display.written_name(came_back)}\""
     :unfit(character) => "has {display.code_point(character)}, which doesn't belong in a host name"
+    :unnormalized(read_as) => "is read as \"{display.name(read_as)}\" by today's rules"
     :stray_mark(mark) => "has {display.code_point(mark)}, a mark that doesn't belong to its letter"
   }
 }

@@ -144,6 +144,11 @@ test "a name under review is shown each of its doubts" {
     """)
 }
 
+test "what a styled letter is read as can't forge the report's marks" {
+  expect report_of([applied("🄟aypal.com", "Ann")])
+    .ends_with("label \"🄟aypal\" is read as \"<U+0028>p<U+0029>aypal\" by today's rules\n")
+}
+
 test "every application is in the report, whatever it holds" (rows: List<(Text, Text)>) {
   report = report_of(rows.map(((name, owner)) => applied(name, owner)))
   for line in 1..=rows.size { expect report.contains("\n    application on line {line}, ") }
