@@ -47,7 +47,7 @@ so it fails some names that are valid today:
       straße.de
         application on line 4, owner "Jo", written xn--strae-oqa.de
         label "xn--strae-oqa" was refused by the codec: "IDNA does not round-trip"
-        as the codec reads it, looks like strasse.de (existing name on line 4, owner "Stadtplan GmbH")
+        read another way, looks like strasse.de (existing name on line 4, owner "Stadtplan GmbH")
 
 Comparing 50,000 applications with a million names takes about 20 seconds and 1 GB of memory.
 

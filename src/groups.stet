@@ -19,7 +19,7 @@ pub type Group {
   pub readonly shape: Shape,
   pub readonly members: List<Entry>,
   pub readonly standing: Standing,
-  // Names that fail the round trip, and have this shape as the codec reads them.
+  // Names under review whose second reading has this shape.
   pub readonly namesakes: List<Entry>,
   // The first namesake whose owner isn't the first one's. It saves a search for each member.
   second_owner_at: Size?,
@@ -66,12 +66,12 @@ fn find_second_owner(entries: [Entry]) -> Size? {
 }
 
 spec fn is_read_as(entry: Entry, shape: Shape, confusables: Table) -> Bool {
-  entry.name.codec_letters is some(reading) and confusables.shape(reading) == shape
+  entry.name.second_reading is some(reading) and confusables.shape(reading) == shape
 }
 
-fn group_by_codec_shape(entries: [Entry], confusables: Table) -> Map<Shape, List<Entry>> {
+fn group_by_second_shape(entries: [Entry], confusables: Table) -> Map<Shape, List<Entry>> {
   claim every entry in entries {
-    if entry.name.codec_letters is some(reading) {
+    if entry.name.second_reading is some(reading) {
       result.get(confusables.shape(reading)) is some(namesakes) and namesakes.has(entry)
     }
   }
@@ -84,7 +84,7 @@ fn group_by_codec_shape(entries: [Entry], confusables: Table) -> Map<Shape, List
 
   var by_shape = Map<Shape, List<Entry>>()
   for entry in entries {
-    reading = entry.name.codec_letters else continue
+    reading = entry.name.second_reading else continue
     by_shape.get_or_insert(confusables.shape(reading), []).push(entry)
   }
 
@@ -111,7 +111,7 @@ pub fn group_by_shape(entries: [Entry], confusables: Table) -> List<Group> {
     }
   }
 
-  // A group's namesakes are all the names that the codec reads as its shape, and no others.
+  // A group's namesakes are all the names whose second reading has its shape, and no others.
   claim every group in result {
     every entry in entries {
       if is_read_as(entry, group.shape, confusables) { group.namesakes.has(entry) }
@@ -134,9 +134,9 @@ pub fn group_by_shape(entries: [Entry], confusables: Table) -> List<Group> {
   }
 
   by_shape = entries.group_by(entry => confusables.shape(entry.name.letters))
-  by_codec_shape = group_by_codec_shape(entries, confusables)
+  by_second_shape = group_by_second_shape(entries, confusables)
   var groups =
-    by_shape.map((shape, members) => Group(shape, members, by_codec_shape.get(shape) else []))
+    by_shape.map((shape, members) => Group(shape, members, by_second_shape.get(shape) else []))
   groups.sort_by(group => group.standing.rank)
   groups
 }
@@ -178,11 +178,11 @@ spec fn resembles_a_rival(application: Entry, entries: [Entry], confusables: Tab
   }
 }
 
-// The same, for someone else's name as the codec reads it.
+// The same, for the second reading of someone else's name.
 spec fn is_taken_for_a_rival(application: Entry, entries: [Entry], confusables: Table) -> Bool {
   any other in entries {
     other.owner != application.owner
-      and other.name.codec_letters is some(reading)
+      and other.name.second_reading is some(reading)
       and confusables.links_names(reading, application.name.letters)
   }
 }
@@ -212,8 +212,8 @@ pub proof fn verdicts_follow_the_table(
   }
 }
 
-// Someone else's name that the codec would take for this application, or for a lookalike of it. The
-// table doesn't link the two, so that's no reason to flag it, but it can't be cleared either.
+// Someone else's name whose second reading is this application, or a lookalike of it. The table
+// doesn't link the two, so that's no reason to flag it, but it can't be cleared either.
 pub fn Group.rival_namesake(self, application: Entry) -> read Entry? {
   claim if result is some(rival) {
     @namesakes.has(rival) and rival.owner != application.owner

@@ -21,7 +21,7 @@ test "no kind of space around a cell changes who owns a name, or leaves it unpro
   row = "\"{before}{written}{after}\",\"{before}Ann Lee{after}\""
   entry = read_entries("name,owner\n{row}\n", :existing)[0]
   expect entry.owner == "Ann Lee"
-  expect (entry.name.codec_letters else entry.name.letters) == letters.char_list()
+  expect (entry.name.second_reading else entry.name.letters) == letters.char_list()
 
   // Ignoring a space doesn't get it past the round trip.
   expect entry.name.needs_review() == (space is not ' ' | '\t' | '\n' | '\u{c}' | '\r')

@@ -24,7 +24,7 @@ pub type Name {
   pub readonly letters: List<Char>,
   pub readonly doubts: List<Doubt>,
   // What the codec turns `letters` into, if that's different.
-  pub readonly codec_letters: List<Char>? = none,
+  pub readonly second_reading: List<Char>? = none,
 }
 
 pub fn Name.needs_review(self) -> Bool { not @doubts.is_empty() }
@@ -53,7 +53,7 @@ pub fn Name.read(written: Str) -> Name {
   }
 
   // A name that passed has no second reading, which could hold back someone else's application.
-  claim if result.doubts.is_empty() { result.codec_letters is none }
+  claim if result.doubts.is_empty() { result.second_reading is none }
 
   var labels = List<Text>(), doubts = List<Doubt>()
   for at, label in written.trim_suffix(".").split('.').list() {
@@ -86,7 +86,7 @@ pub fn Name.read(written: Str) -> Name {
     written,
     letters: decoded,
     doubts,
-    codec_letters: if recoded == decoded { none } else { recoded },
+    second_reading: if recoded == decoded { none } else { recoded },
   }
 }
 

@@ -56,8 +56,8 @@ test "a name that fails keeps the letters that it was written with" {
 }
 
 test "a name that fails also has the codec's reading, if that's different" {
-  expect Name.read(each("Straße.de", "xn--strae-oqa.de")).codec_letters == "strasse.de".char_list()
-  expect Name.read(each("bücher.de", "xn--9.de", "a..de")).codec_letters is none
+  expect Name.read(each("Straße.de", "xn--strae-oqa.de")).second_reading == "strasse.de".char_list()
+  expect Name.read(each("bücher.de", "xn--9.de", "a..de")).second_reading is none
 }
 
 test "every label is checked" {
@@ -125,7 +125,7 @@ test "a name is read as the sum of its labels" (
   letters = labels.map(label => label.letters).join(".").char_list()
   as_read = labels.map(label => label.as_read).join(".").char_list()
   expect name.letters == letters
-  expect name.codec_letters == if as_read == letters { none } else { as_read }
+  expect name.second_reading == if as_read == letters { none } else { as_read }
 }
 
 test "a doubt about a late label isn't lost" {
@@ -133,15 +133,15 @@ test "a doubt about a late label isn't lost" {
 }
 
 test "a final dot that only the codec sees is ignored in its reading" {
-  expect Name.read("paypal.com{each("。", "．", "｡")}").codec_letters == "paypal.com".char_list()
-  expect Name.read("paypal.com..").codec_letters is none
+  expect Name.read("paypal.com{each("。", "．", "｡")}").second_reading == "paypal.com".char_list()
+  expect Name.read("paypal.com..").second_reading is none
 }
 
 test "a label that's too long needs review, and has a reading if the codec can shorten it" {
   padded = "pay{"\u{ad}".repeat(each(60, 100_000))}pal"
   expect problems(padded) == [:too_long]
-  expect Name.read(padded).codec_letters == "paypal".char_list()
-  expect Name.read("ü".repeat(each(64, 252, 253))).codec_letters is none
+  expect Name.read(padded).second_reading == "paypal".char_list()
+  expect Name.read("ü".repeat(each(64, 252, 253))).second_reading is none
 }
 
 test "no mark in Unicode passes on a Latin letter, on a digit or at the start of a label" {

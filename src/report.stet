@@ -63,7 +63,7 @@ fn group_section(groups: [Group], standing: Standing, confusables: Table) -> Tex
   section(heading(standing), body)
 }
 
-// An existing name isn't judged, but it does go to review if it fails the round trip.
+// An existing name isn't judged, but it does go to review if it has a doubt.
 fn shown_verdict(group: Group, member: Entry) -> Verdict? {
   if member.kind == :application or member.name.needs_review() {
     group.verdict(member)
@@ -173,15 +173,15 @@ fn review_section(groups: [Group], confusables: Table) -> Text {
     own_group = groups[positions[confusables.shape(entry.name.letters)]]
     if own_group.members.size > 1 { body.add("    is in the {group_title(own_group)}\n") }
     if own_group.rival_namesake(entry) is some(other) {
-      body.add("    looks like the codec's reading of {reference(other)}\n")
+      body.add("    looks like another reading of {reference(other)}\n")
     }
 
-    // Software that follows the old rules would take the name for this one.
-    codec_letters = entry.name.codec_letters else continue
-    codec_shape = confusables.shape(codec_letters)
-    if codec_shape == own_group.shape { continue }
-    position = positions.get(codec_shape) else continue
-    body.add("    as the codec reads it, looks like {group_reference(groups[position])}\n")
+    // A reader, or software that follows other rules, could take the name for this one.
+    second_reading = entry.name.second_reading else continue
+    second_shape = confusables.shape(second_reading)
+    if second_shape == own_group.shape { continue }
+    position = positions.get(second_shape) else continue
+    body.add("    read another way, looks like {group_reference(groups[position])}\n")
   }
 
   section("Needs review", body)

@@ -109,9 +109,9 @@ test "a doubtful name in a group is sent for review there too, and isn't flagged
 test "a doubtful name is shown what it would pass for under the old rules" {
   entries = [existing("paypal.com", "Ann"), applied("pay\u{ad}pa1.com", "Bob")]
   expect report_of(entries)
-    .ends_with("reads it, looks like paypal.com (existing name on line 1, owner \"Ann\")\n")
+    .ends_with("read another way, looks like paypal.com (existing name on line 1, owner \"Ann\")\n")
   expect report_of(entries + [existing("paypai.com", "Cy")])
-    .ends_with("reads it, looks like the group of 2 names like paypal.com\n")
+    .ends_with("read another way, looks like the group of 2 names like paypal.com\n")
 }
 
 test "a doubtful name isn't said to look like itself" {
@@ -123,7 +123,7 @@ test "a doubtful name isn't said to look like itself" {
 test "a sound application under review is shown the name that put it there" {
   report = report_of([existing("faß.de", "Ann"), applied("fass.de", "Bob")])
   expect report.contains(
-    "\"Bob\"\n    looks like the codec's reading of faß.de (existing name on line 1, "
+    "\"Bob\"\n    looks like another reading of faß.de (existing name on line 1, "
   )
   expect not report.contains("== Applications with no lookalike ==")
 }
@@ -171,7 +171,7 @@ test "a stranger's text is escaped wherever the report repeats it" {
   confusables = table_of(["L{evil}"])
   report = render(groups.group_by_shape(entries, confusables), confusables)
   for place in [
-    "compared with", "same letters", "which pairs", "reads it", "reading of", "no lookalike",
+    "compared with", "same letters", "which pairs", "another way", "reading of", "no lookalike",
   ] {
     expect report.contains(place)
   }
@@ -394,7 +394,7 @@ test "each name under review is shown the reason" (scene: Scene) {
     reason = match sample.ending {
       :changed => "    label \"ß\" came back from the codec as \"ss\""
       :refused => "    label \"xn--ss-\" was refused by the codec: "
-      :plain | :beta => "    looks like the codec's reading of "
+      :plain | :beta => "    looks like another reading of "
     }
 
     expect name.body.any(line => line.starts_with(reason))
@@ -434,7 +434,7 @@ test "a doubtful name is pointed to the other names that its reading resembles, 
     glyph = glyphs[name.position()]
     shape = confusables.shape([glyph.as_read])
     alike = glyphs.filter(other => confusables.shape([other.char]) == shape)
-    pointers = name.body.filter(line => line.starts_with("    as the codec reads it, looks like "))
+    pointers = name.body.filter(line => line.starts_with("    read another way, looks like "))
 
     // The name's own group is no news.
     expect pointers.size == if alike.is_empty() or alike.has(glyph) { 0 } else { 1 }
