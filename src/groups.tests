@@ -134,3 +134,9 @@ test "a capital sharp s is linked like its small letter, in a name and in the ta
   entries = [existing("faß.de", "Ann"), applied("fab.de", "Bob")]
   expect verdict_of(entries[1], group_by_shape(entries, table_of(["ẞB"]))) == :flagged
 }
+
+test "an invisible character doesn't leave a name unprotected, though the codec keeps it" {
+  anns = existing("paypal{each("\u{ad}", "\u{2064}")}.com", "Ann")
+  expect last_verdict([anns, applied("paypa1.com", "Bob")]) == :needs_review
+  expect last_verdict([anns, applied("paypa1.com", "Ann")]) == :no_lookalike
+}
