@@ -109,10 +109,7 @@ fn Disguise.applied_to(self, name: Str) -> Text {
     :decomposed => unicode.nfd(name)
     :full_width => name.replace("a", "ａ").replace("r", "ｒ")
     :wide_dots => name.replace(".", "。")
-    :padded(filler, count, at) => {
-      start = name.first_bytes(Int(at))
-      start + "{filler.char}".repeat(count) + name[start.size..]
-    }
+    :padded(filler, count, at) => inserted(name, "{filler.char}".repeat(count), at)
   }
 }
 
@@ -139,4 +136,55 @@ test "an invisible character doesn't leave a name unprotected, though the codec 
   anns = existing("paypal{each("\u{ad}", "\u{2064}")}.com", "Ann")
   expect last_verdict([anns, applied("paypa1.com", "Bob")]) == :needs_review
   expect last_verdict([anns, applied("paypa1.com", "Ann")]) == :no_lookalike
+}
+
+table Invisible | char: Char {
+  plus          | '\u{2064}'
+  override      | '\u{202e}'  // The codec refuses a label that has this.
+  selector      | '\u{e0100}'
+  hangul_filler | '\u{3164}'
+  braille       | '\u{2800}'
+  soft_hyphen   | '\u{ad}'
+}
+
+// None of these is of an original's script, or joins with a letter to make another.
+table Mark | char: Char {
+  khmer    | '\u{17d2}'
+  thai     | '\u{e31}'
+  low_line | '\u{332}'
+  circle   | '\u{20dd}'
+}
+
+// Ways to write a name differently, all of which today's rules or a reader's eye would undo.
+type NewerDisguise = capitals | decomposed | raised | squared | hidden(Invisible, Padding, at: u8)
+
+fn inserted(name: Str, text: Str, at: u8) -> Text {
+  start = name.first_bytes(Int(at))
+  start + text + name[start.size..]
+}
+
+fn NewerDisguise.applied_to(self, name: Str) -> Text {
+  match self {
+    :capitals => unicode.upper(name)
+    :decomposed => unicode.nfd(name)
+    :raised => name.replace("a", "ᵃ").replace("e", "ᵉ")
+    :squared => name.replace("p", "🄿").replace("r", "🅁")
+    :hidden(invisible, count, at) => inserted(name, "{invisible.char}".repeat(count), at)
+  }
+}
+
+test "a disguise that the codec doesn't undo holds back a stranger's twin, and not its owner's" (
+  original: Original,
+  marks: List<(Mark, u8)>,
+  disguises: List<NewerDisguise>,
+) {
+  var written = original.text()
+  for (mark, at) in marks { written = inserted(written, "{mark.char}", at) }
+  for disguise in disguises { written = disguise.applied_to(written) }
+
+  anns = each(existing(written, "Ann"), applied(written, "Ann"))
+  expect last_verdict([anns, applied(original.text(), "Bob")])
+    == if anns.name.needs_review() { :needs_review } else { :flagged }
+  expect last_verdict([anns, applied(original.text(), "Ann")])
+    == if anns.name.needs_review() { :no_lookalike } else { :own_names_only }
 }

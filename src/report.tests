@@ -394,6 +394,8 @@ test "each name under review is shown the reason" (scene: Scene) {
     reason = match sample.ending {
       :changed => "    label \"ß\" came back from the codec as \"ss\""
       :refused => "    label \"xn--ss-\" was refused by the codec: "
+      :styled => "    label \"s🅂\" is read as \"ss\" by today's rules"
+      :marked => "    label \"ss\u{17d2}\" has U+17D2, a mark that doesn't belong to its letter"
       :plain | :beta => "    looks like another reading of "
     }
 

@@ -76,12 +76,14 @@ pub fn model_distance(rows: [Row], from: Letter, to: Letter) -> Int? {
   none
 }
 
-// A name's last label. Those with the same `look` resemble each other. The codec reads ß as ss.
-pub table Ending | written: Str | letters: Str | look: Str | passes: Bool {
-  plain          | "ss"         | "ss"         | "ss"      | true
-  beta           | "β"          | "β"          | "ß"       | true
-  changed        | "ß"          | "ß"          | "ß"       | false
-  refused        | "xn--ss-"    | "ss"         | "ss"      | false
+// A name's last label. Those with the same `look` resemble each other.
+pub table Ending | written: Str | letters: Str | look: Str    | passes: Bool | is_read_as_ss: Bool {
+  plain          | "ss"         | "ss"         | "ss"         | true         | false
+  beta           | "β"          | "β"          | "ß"          | true         | false
+  changed        | "ß"          | "ß"          | "ß"          | false        | true
+  refused        | "xn--ss-"    | "ss"         | "ss"         | false        | false
+  styled         | "s🅂"         | "s🅂"         | "s🅂"         | false        | true
+  marked         | "ss\u{17d2}" | "ss\u{17d2}" | "ss\u{17d2}" | false        | true
 }
 
 pub table Owner | text: Str {
@@ -128,7 +130,7 @@ pub fn model_verdict(sample: Sample, samples: [Sample], rows: [Row]) -> Verdict 
   rivals = samples.filter(other => other.owner != sample.owner)
   if rivals.any(rival => sample.resembles(rival, rows)) { return :flagged }
   if sample.ending == :plain
-      and rivals.any(rival => rival.ending == :changed and sample.starts_like(rival, rows)) {
+      and rivals.any(rival => rival.ending.is_read_as_ss and sample.starts_like(rival, rows)) {
     return :needs_review
   }
 
