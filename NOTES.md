@@ -1,9 +1,6 @@
 # Notes
 
 ## Open questions about the spec
-- **Should an existing name with an invisible character in it protect the name without it?** Only if
-  the codec drops that character. With a newer one, such as U+2064, the existing name goes to review
-  and the other is cleared. Names could be compared without such characters too.
 - **Should a stranger's application get the real owner flagged?** It does today. If Ann has paypal.com
   and applies for paypa1.com, she's flagged once anyone else applies for a lookalike, even one that
   fails the round trip. She could go to review in that case.
@@ -25,13 +22,14 @@
 1. If my table links two names, even through a chain of letters, they end up together. If it doesn't,
    they don't.
 2. I can see each letter that differs, and the chain of my own table's rows that links it.
-3. No customer is flagged for resembling only their own names.
+3. No customer is flagged or held back for resembling only their own names.
 4. An application that resembles someone else's name is never cleared.
 5. A name that fails the round trip comes to me for review. It's never cleared, and never flagged.
 6. Groups with different owners come first.
 7. No application is left out of the report, and no name or owner can forge or hide a part of it.
 8. A name with a stray mark, or one that today's normalizing (NFKC) would change, always comes to me
    for review.
+9. An application that looks like the second reading of someone else's name is never cleared.
 
 ## Other rules
 - A label that's written in Unicode is encoded first, and has to decode to what was written.
@@ -42,9 +40,14 @@
   always stray, and so is one that begins a label. The report names a label's first.
 - A label gets one reason for review. Its length and the round trip come first, then a character that
   a host name can't hold, then today's normalizing, and then a stray mark.
-- One dot at the end of a name is ignored, in the codec's reading too.
+- A name under review has a second reading. It starts from the codec's reading, which may be the name
+  itself. It then leaves out invisible characters, normalizes by NFKC, leaves out stray marks and
+  takes small letters, in that order. It never forms a group, and flags nobody.
+- Invisible characters are those that are ignorable, unprintable or drawn as a blank. That includes
+  private and unassigned code points, and not the plain space.
+- One dot at the end of a name is ignored, in its second reading too.
 - Plain spaces around a cell are ignored. So is any other kind, such as a no-break space, around an
-  owner. A name with another kind around it goes to review, and the codec's reading leaves it out.
+  owner. A name with another kind around it goes to review, and its second reading leaves it out.
 - A blank name, an empty label or one of over 63 characters goes to review. If the codec can shorten
   such a label to fit, its reading still holds back another owner's application.
 - A blank or invisible owner, a damaged row, or a needed column that's missing or repeated stops the

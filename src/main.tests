@@ -188,3 +188,121 @@ test "a name with a styled letter isn't cleared" with scenarios {
     expect run.exit_code == 1 and run.stdout.contains(" 1 NEEDS REVIEW")
   })
 }
+
+test "a name with a stray mark is shown the mark, and what it could pass for" with scenarios {
+  applications = "paypal\u{17d2}.com,Mallory\nxn--microsoft-6jf.com,Mallory\n"
+  expect_report(applications, "paypal.com,PayPal\nmicrosoft.com,Microsoft\n", 1, """
+    Compared 2 applications and 2 existing names. Of the applications:
+          0 FLAGGED: could pass for someone else's name
+          2 NEEDS REVIEW: not cleared, and not accused
+          0 clear: only resembles its owner's names
+          0 clear: resembles no other name
+
+    == Needs review ==
+    These names couldn't be confirmed, which is no sign of fraud. The codec follows the naming rules
+    of 2003, so it fails some names that are valid today.
+
+      paypal\u{17d2}.com
+        application on line 2, owner "Mallory"
+        label "paypal\u{17d2}" has U+17D2, a mark that doesn't belong to its letter
+        read another way, looks like paypal.com (existing name on line 2, owner "PayPal")
+
+      mi\u{307}crosoft.com
+        application on line 3, owner "Mallory", written xn--microsoft-6jf.com
+        label "xn--microsoft-6jf" has U+0307, a mark that doesn't belong to its letter
+        read another way, looks like microsoft.com (existing name on line 3, owner "Microsoft")
+
+    """)
+}
+
+test "a name with a styled letter is shown how it's read, and what it could pass for"
+    with scenarios {
+  applications = "ᵖaypal.com,Mallory\nxn--aypal-c463d.com,Mallory\nᵖaypa1\u{17d2}.com,Eve\n"
+  expect_report(applications, "paypal.com,PayPal\n", 1, """
+    Compared 3 applications and 1 existing name. Of the applications:
+          0 FLAGGED: could pass for someone else's name
+          3 NEEDS REVIEW: not cleared, and not accused
+          0 clear: only resembles its owner's names
+          0 clear: resembles no other name
+
+    == Needs review ==
+    These names couldn't be confirmed, which is no sign of fraud. The codec follows the naming rules
+    of 2003, so it fails some names that are valid today.
+
+      ᵖaypal.com
+        application on line 2, owner "Mallory"
+        label "ᵖaypal" is read as "paypal" by today's rules
+        read another way, looks like paypal.com (existing name on line 2, owner "PayPal")
+
+      🄿aypal.com
+        application on line 3, owner "Mallory", written xn--aypal-c463d.com
+        label "xn--aypal-c463d" is read as "paypal" by today's rules
+        read another way, looks like paypal.com (existing name on line 2, owner "PayPal")
+
+      ᵖaypa1\u{17d2}.com
+        application on line 4, owner "Eve"
+        label "ᵖaypa1\u{17d2}" is read as "paypa1\u{17d2}" by today's rules
+        read another way, looks like paypal.com (existing name on line 2, owner "PayPal")
+
+    """)
+}
+
+test "a name with an invisible character holds back a stranger's lookalike, and not its owner's"
+    with scenarios {
+  applications = "paypa1.com,Bob\nshop.com,Ann\n"
+  expect_report(applications, "paypal\u{2064}.com,Ann\nsh\u{2064}op.com,Ann\n", 1, """
+    Compared 2 applications and 2 existing names. Of the applications:
+          0 FLAGGED: could pass for someone else's name
+          1 NEEDS REVIEW: not cleared, and not accused
+          0 clear: only resembles its owner's names
+          1 clear: resembles no other name
+
+    == Needs review ==
+    These names couldn't be confirmed, which is no sign of fraud. The codec follows the naming rules
+    of 2003, so it fails some names that are valid today.
+
+      paypa1.com
+        application on line 2, owner "Bob"
+        looks like another reading of paypal<U+2064>.com (existing name on line 2, owner "Ann")
+
+      paypal<U+2064>.com
+        existing name on line 2, owner "Ann"
+        label "paypal<U+2064>" has U+2064, which doesn't belong in a host name
+        read another way, looks like paypa1.com (application on line 2, owner "Bob")
+
+      sh<U+2064>op.com
+        existing name on line 3, owner "Ann"
+        label "sh<U+2064>op" has U+2064, which doesn't belong in a host name
+        read another way, looks like shop.com (application on line 3, owner "Ann")
+
+    == Applications with no lookalike ==
+      shop.com
+        application on line 3, owner "Ann"
+
+    """)
+}
+
+test "a second reading still undoes what the codec does" with scenarios {
+  applications = "strasse.de,Bob\n"
+  expect_report(applications, "straße\u{2064}.de,Jo\n", 1, """
+    Compared 1 application and 1 existing name. Of the applications:
+          0 FLAGGED: could pass for someone else's name
+          1 NEEDS REVIEW: not cleared, and not accused
+          0 clear: only resembles its owner's names
+          0 clear: resembles no other name
+
+    == Needs review ==
+    These names couldn't be confirmed, which is no sign of fraud. The codec follows the naming rules
+    of 2003, so it fails some names that are valid today.
+
+      strasse.de
+        application on line 2, owner "Bob"
+        looks like another reading of straße<U+2064>.de (existing name on line 2, owner "Jo")
+
+      straße<U+2064>.de
+        existing name on line 2, owner "Jo"
+        label "straße<U+2064>" came back from the codec as "strasse<U+2064>"
+        read another way, looks like strasse.de (application on line 2, owner "Bob")
+
+    """)
+}

@@ -1,7 +1,7 @@
 // Reads a domain name's letters, and insists that each of its labels survives the round trip.
 import unicode
 import ./idna { Idna, RoundTrip }
-import ./letters { is_stray_mark, is_unfit, stray_marks, without_case }
+import ./letters { is_stray_mark, is_unfit, is_visible, small, stray_marks, without_case }
 
 const max_label_length = 63  // This is the limit of DNS.
 
@@ -23,7 +23,7 @@ pub type Name {
   // The decoded name, in small letters. With doubts, it's only our best reading.
   pub readonly letters: List<Char>,
   pub readonly doubts: List<Doubt>,
-  // What the codec turns `letters` into, if that's different.
+  // What else a name with doubts could be taken for, if that's different from `letters`.
   pub readonly second_reading: List<Char>? = none,
 }
 
@@ -77,16 +77,18 @@ pub fn Name.read(written: Str) -> Name {
 
   // A stray no-break space at either end mustn't keep a label from being decoded.
   bare = unicode.trim(written).trim_suffix(".").lower_ascii()
-  var recoded = letters_of(bare.split('.').map(label => as_codec_reads(read_label(label).text)))
+  recoded = letters_of(bare.split('.').map(label => as_codec_reads(read_label(label).text)))
+  var second = undisguised(recoded)
 
-  // The codec reads "com。" as "com.", and that final dot is ignored like any other.
-  if recoded.last() == '.' and decoded.last() != '.' { _ = recoded.pop() }
+  // Both "com。" and "com.<U+2064>" are read as "com.", and that final dot is ignored like any
+  // other.
+  if second.last() == '.' and decoded.last() != '.' { _ = second.pop() }
 
   Name {
     written,
     letters: decoded,
     doubts,
-    second_reading: if recoded == decoded { none } else { recoded },
+    second_reading: if second == decoded { none } else { second },
   }
 }
 
@@ -95,6 +97,24 @@ fn letters_of(labels: [Text]) -> List<Char> { without_case(labels.join(".")) }
 // Even a label that's too long as it's written may have a reading, since the codec can shorten it.
 fn as_codec_reads(label: Str) -> Text {
   if Idna.round_trip(label) is :completed(decoded, _) { decoded } else { label }
+}
+
+// Undoes what the codec leaves in a name. The order matters: an invisible character may part a
+// letter from its mark, and normalizing may join the two or make a capital.
+fn undisguised(name: [Char]) -> List<Char> {
+  var visible = ""
+  for character in name {
+    if is_visible(character) { visible.push_char(character) }
+  }
+
+  // A dot is of no script, so a mark that begins any of the labels is stray.
+  normalized = unicode.nfkc(visible).char_list()
+  var letters = List<Char>()
+  for at, is_stray in stray_marks(normalized) {
+    if not is_stray { letters.push(small(normalized[at])) }
+  }
+
+  letters
 }
 
 data Reading { text: Text, problem: Problem? }

@@ -197,3 +197,24 @@ test "a label that today's normalizing changes keeps its letters, and is shown h
   expect problems(written) == [:unnormalized(read_as.char_list())]
   expect text_of(Name.read(written).letters) == letters
 }
+
+test "a second reading starts from the codec's, and takes its steps in order" {
+  (written, reading) = each(
+    ("straße\u{2064}.de", "strasse.de"),
+    ("bu\u{2064}\u{308}cher.de", "bücher.de"),   // The accent is joined, and not left out.
+    ("ក\u{2064}\u{17b6}.com", "ក\u{17b6}.com"),  // The mark is back on its own letter.
+    ("ᵃ\u{308}\u{17d2}.com", "ä.com"),
+    ("🄿aypal.com", "paypal.com"),
+    ("ក.\u{17b6}ក", "ក.ក"),
+    ("xn--microsoft-6jf.com", "microsoft.com"),
+    ("paypal.com.\u{2064}", "paypal.com"),
+    ("ខ្មែរ\u{2064}.com", "ខ្មែរ.com"),
+  )
+  expect Name.read(written).second_reading == reading.char_list()
+}
+
+test "no invisible character is left in a second reading" {
+  for invisible in characters_with("Default_Ignorable_Code_Point") + characters_with("Cf") {
+    expect Name.read("pay{invisible}pal.com").second_reading == "paypal.com".char_list()
+  }
+}
