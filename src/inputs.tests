@@ -90,3 +90,13 @@ test "an owner that can't be seen is blank" {
   owner = each("\u{200b}", "\u{feff}", "\u{ad}", "\u{200e} \u{200e}", "\u{3164}", "\u{2800}", "\0")
   expect rows_of("name,owner\na.com,{owner}\n") fails InvalidRow { line: 2, .. }
 }
+
+test "an owner is read in NFC" {
+  owner = each("Müller", "Nguyễn", "한국")
+  expect rows_of("name,owner\na.com,{each(owner, unicode.nfd(owner))}\n") == ["2|a.com|{owner}"]
+}
+
+test "an owner is otherwise kept as it's written" {
+  owner = each("MÜLLER", "Ｍüller", "Proﬁt²", "Mül\u{ad}ler", "N/A")
+  expect rows_of("name,owner\na.com,{owner}\n") == ["2|a.com|{owner}"]
+}

@@ -306,3 +306,27 @@ test "a second reading still undoes what the codec does" with scenarios {
 
     """)
 }
+
+test "an owner is one customer whether its ü is one character or two" with scenarios {
+  applications = "mal1.com,Mu\u{308}ller\n"
+  expect_report(applications, "mall.com,Müller\n", 0, """
+    Compared 1 application and 1 existing name. Of the applications:
+          0 FLAGGED: could pass for someone else's name
+          0 NEEDS REVIEW: not cleared, and not accused
+          1 clear: only resembles its owner's names
+          0 clear: resembles no other name
+
+    == One owner ==
+
+    A group of 2 names like mall.com
+      mal[l].com
+        existing name on line 2, owner "Müller"
+      mal[1].com
+        application on line 2, owner "Müller"
+        clear: only resembles its owner's names
+        compared with mall.com, owner "Müller":
+          letter 4 is 1 (U+0031)
+            like l (U+006C Latin), by table line 2
+
+    """)
+}
