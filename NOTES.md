@@ -7,10 +7,6 @@
 - **Should `rn` be able to stand for `m`?** The spec merges *letters* by union-find, so a table cell
   holds one character. A longer cell stops the run, rather than being ignored.
 - **Is paypal.net a lookalike of paypal.com?** Not today. Whole names are compared, ending and all.
-- **Are "Acme" and "ACME" one customer?** Not today. Taking two customers for one would hide a
-  lookalike, so owners have to match exactly. That goes for Müller with its ü as one character or as
-  two, which look the same in the report. And all rows whose owner is "N/A" are one customer. Account
-  numbers work best.
 - **Should a name that fails the round trip be grouped too?** It is, by its letters as written, so
   that a sound application which resembles it isn't cleared. Its own verdict is always "needs review".
 - **Is review only for names that fail the round trip?** Two other kinds go there, since they'd

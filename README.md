@@ -14,7 +14,7 @@ The three files are CSV in UTF-8, with a header row. Other columns are ignored.
 
 | File | Columns | |
 |-|-|-|
-| Applications | `name`, `owner` | Write a name in Unicode or as `xn--…`. Owners have to match exactly. |
+| Applications | `name`, `owner` | Write a name in Unicode or as `xn--…`. Owners are compared and shown in NFC, so ü may be one character or two. |
 | Existing names | `name`, `owner` | The same. |
 | Table | `letter`, `lookalike` | Each is one character, or a code point such as `U+0430`. |
 

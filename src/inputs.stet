@@ -12,7 +12,7 @@ pub data InvalidRow { line: Size, message: Text }
 pub fn read_entries(text: Str, kind: Kind) -> List<Entry> {
   var entries = List<Entry>()
   each_row(text, "name", "owner", (name, owner_cell, line) => {
-    owner = unicode.trim(owner_cell)
+    owner = unicode.nfc(unicode.trim(owner_cell))
     if owner.chars.all(character => character == ' ' or not is_visible(character)) {
       fail InvalidRow { line, message: "the owner is blank" }
     }
