@@ -1,18 +1,11 @@
 # Notes
 
 ## Open questions about the spec
-- **Should a stranger's application get the real owner flagged?** It does today. If Ann has paypal.com
-  and applies for paypa1.com, she's flagged once anyone else applies for a lookalike, even one that
-  fails the round trip. She could go to review in that case.
-- **Should `rn` be able to stand for `m`?** The spec merges *letters* by union-find, so a table cell
-  holds one character. A longer cell stops the run, rather than being ignored.
-- **Is paypal.net a lookalike of paypal.com?** Not today. Whole names are compared, ending and all.
-- **Should a name that fails the round trip be grouped too?** It is, by its letters as written, so
-  that a sound application which resembles it isn't cleared. Its own verdict is always "needs review".
-- **Is review only for names that fail the round trip?** Two other kinds go there, since they'd
-  otherwise be cleared. One has a character that the codec passes but a host name can't hold, such as
-  a space, an underscore or an invisible letter. The other is an application that looks like the
-  codec's reading of someone else's name, as strasse.de does for straße.de.
+- **Should a second reading go through the codec again at the end?** Not today, since the ticket gives
+  its steps exactly. So what the codec would have done with the cleaned name isn't done. Each of these
+  existing names goes to review, but someone else's application for the name after it is cleared:
+  `xn--bcher-kva<U+2064>.de` and bücher.de, `straße<U+202E>.de` and strasse.de, and `paypal︒com`, with
+  U+FE12 for its dot, and paypal.com. A further reading could hold those back too.
 
 ## Rules that must always hold
 1. If my table links two names, even through a chain of letters, they end up together. If it doesn't,

@@ -49,7 +49,29 @@ so it fails some names that are valid today:
         label "xn--strae-oqa" was refused by the codec: "IDNA does not round-trip"
         read another way, looks like strasse.de (existing name on line 4, owner "Stadtplan GmbH")
 
+A name that passes the round trip goes to review too if it has a character that a host name can't
+hold, if today's normalizing (NFKC) would change it, as with ᵖaypal.com, or if it has a stray mark:
+
+      paypal្.com
+        application on line 2, owner "Mallory"
+        label "paypal្" has U+17D2, a mark that doesn't belong to its letter
+        read another way, looks like paypal.com (existing name on line 2, owner "PayPal")
+
+Each of those names is still grouped by its own letters. It also has a second reading, which is the
+codec's with no invisible characters, styled letters or stray marks. Someone else's application that
+looks like that reading goes to review, as strasse.de does for straße.de. NOTES.md has the exact rules.
+
 Comparing 50,000 applications with a million names takes about 20 seconds and 1 GB of memory.
+
+## Limits
+- A mark on a letter of its own script passes, as it has to in Hindi, Thai or Khmer. So does a whole
+  letter such as ü or ệ, which only your table can link to another.
+- A table cell is one letter, so `rn` can't stand for `m`. A longer cell stops the run.
+- Whole names are compared, ending and all, so paypal.net isn't a lookalike of paypal.com.
+- Apart from NFC and the spaces around them, owners match exactly. "Acme" and "ACME" are two
+  customers, and all the rows whose owner is "N/A" are one. Account numbers work best.
+- A real owner's application is flagged when a stranger applies for a lookalike too, even one that's
+  under review, so that you look at both.
 
 ## What's proved
 The proofs begin at the rows that were read from your files, and end at the groups and verdicts that
@@ -59,13 +81,14 @@ the report is written from.
   through chains of any length, and only then. Every name is in a group, and a group has all the
   names of its shape and no others.
 - A name is free of doubts only if the codec was asked about every one of its labels and gave it
-  back, apart from letter case. Its letters are then the ones that the codec decoded. A label is only
-  doubted if it's empty, too long, refused or changed by the codec, or has an unfit character.
+  back, apart from letter case, and no decoded label has a stray mark or would be changed by NFKC.
+  Its letters are then the ones that the codec decoded. A label is only doubted for one of those
+  reasons, or if it's empty, too long or has an unfit character.
 - A name with a doubt always gets "needs review".
 - An application with no doubts is flagged exactly when the table links it to another owner's name,
   in either file. Such a name is the one that's chosen to compare it with.
 - An application is cleared exactly when it has no doubts, and the table links it neither to another
-  owner's name nor to the codec's reading of one. Working out that reading is only tested.
+  owner's name nor to the second reading of one. Working out that reading is only tested.
 - The letters that are chosen for marking are just those in which two names of the group differ. Each
   name's comparison leads to the group's first name in at most two steps.
 - In the list of groups, those with different owners come first.
@@ -80,8 +103,10 @@ table. If it didn't, the program would stop with no report.
 - Escaping names and owners, so that they can't forge or hide a part of the report. The lists of
   blank symbols and of lookalike quotes are made by hand, and may miss some. Two apostrophes in an
   owner can still pass for a double quote.
-- Reading the files, and the exit codes. Generated files are run through the command.
-- Python's side, and the letters and the codec's reading of a name that fails the round trip.
-  Generated disguises of someone else's name are checked to hold back an application for it.
-- What counts as letter case or as an unfit character, and joining labels with dots. The proofs
-  share those definitions with the code.
+- Reading the files, including owners in NFC, and the exit codes. Generated files are run through
+  the command.
+- Python's side, and the letters, the second reading and the choice of reason for a name under
+  review. Generated disguises of a name are checked to hold back a stranger's application for it.
+- What counts as letter case, as a combining mark or as an unfit character, and joining labels with
+  dots. The proofs share those definitions with the code, and take NFKC and scripts from Stet's
+  library, which has Unicode 17.

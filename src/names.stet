@@ -1,4 +1,5 @@
-// Reads a domain name's letters, and insists that each of its labels survives the round trip.
+// Reads a domain name's letters, and insists that each of its labels survives the round trip and
+// holds no disguise that the codec misses.
 import unicode
 import ./idna { Idna, RoundTrip }
 import ./letters { is_stray_mark, is_unfit, is_visible, small, stray_marks, without_case }
@@ -80,8 +81,7 @@ pub fn Name.read(written: Str) -> Name {
   recoded = letters_of(bare.split('.').map(label => as_codec_reads(read_label(label).text)))
   var second = undisguised(recoded)
 
-  // Both "com。" and "com.<U+2064>" are read as "com.", and that final dot is ignored like any
-  // other.
+  // Both "com。" and "com.<U+2064>" are read as "com.", whose final dot is ignored like any other.
   if second.last() == '.' and decoded.last() != '.' { _ = second.pop() }
 
   Name {
