@@ -37,8 +37,8 @@
 - One dot at the end of a name is ignored, in its second reading too.
 - Plain spaces around a cell are ignored. So is any other kind, such as a no-break space, around an
   owner. A name with another kind around it goes to review, and its second reading leaves it out.
-- A blank name, an empty label or one of over 63 characters goes to review. If the codec can shorten
-  such a label to fit, its reading still holds back another owner's application.
+- A blank name, an empty label or one of over 63 characters goes to review. Its second reading
+  still holds back another owner's application.
 - A blank or invisible owner, a damaged row, or a needed column that's missing or repeated stops the
   run, with its file and line.
 - Existing names go to review too, but they're never flagged and don't change the exit code.
@@ -48,7 +48,7 @@
 - A group lists existing names first. Each name is compared with the first, unless it's an
   application by that same owner and the group has another owner's name to show.
 - If a row's name and owner come to over 512 bytes, other names only refer to it by its line.
-- An existing name that resembles nothing and passes the round trip isn't listed.
+- An existing name that resembles nothing and needs no review isn't listed.
 - Letters are numbered from 1 in the decoded name, dots included.
 - A character that's invisible, or could be taken for the report's own marks, is shown as `<U+202E>`.
   The marks are brackets of any script in a name, and double quotes and `<` anywhere.
