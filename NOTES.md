@@ -1,16 +1,12 @@
 # Notes
 
 ## Open questions about the spec
-- **Should a second reading go through the codec again at the end?** Not today, since the ticket gives
-  its steps exactly. So what the codec would have done with the cleaned name isn't done. Each of these
-  existing names goes to review, but someone else's application for the name after it is cleared:
-  `xn--bcher-kva<U+2064>.de` and bücher.de, `straße<U+202E>.de` and strasse.de, and `paypal︒com`, with
-  U+FE12 for its dot, and paypal.com. A further reading could hold those back too.
+None.
 
 ## Rules that must always hold
-1. If my table links two names, even through a chain of letters, they end up together. If it doesn't,
-   they don't.
-2. I can see each letter that differs, and the chain of my own table's rows that links it.
+1. Two names end up together exactly when my rows, sequences included, can turn one into the other,
+   used anywhere and any number of times.
+2. Every difference is in brackets, and its chain leads from one piece to the other by my own rows.
 3. No customer is flagged or held back for resembling only their own names.
 4. An application that resembles someone else's name is never cleared.
 5. A name that fails the round trip comes to me for review. It's never cleared, and never flagged.
@@ -19,6 +15,7 @@
 8. A name with a stray mark, or one that today's normalizing (NFKC) would change, always comes to me
    for review.
 9. An application that looks like the second reading of someone else's name is never cleared.
+10. A table with no sequences marks and explains each letter by itself, and isn't slowed by them.
 
 ## Other rules
 - A label that's written in Unicode is encoded first, and has to decode to what was written.
@@ -41,13 +38,25 @@
   still holds back another owner's application.
 - A blank or invisible owner, a damaged row, or a needed column that's missing or repeated stops the
   run, with its file and line.
+- One cell of a table's row may be a sequence of two to four characters. They're counted as code
+  points, so a letter with a separate accent is a sequence.
+- A table is refused if a sequence holds a dot or a character that a host name can't, if a letter has
+  two sequences that single-letter rows don't link letter for letter, or if a letter inside a sequence
+  has one itself. A letter has the sequences of all that single-letter rows link it to.
+- A refusal gives one fault, with the line of each sequence in it. A damaged row is reported first.
 - Existing names go to review too, but they're never flagged and don't change the exit code.
 - Two applications by different owners flag each other, and so does the very same name.
 - Owning one name in a group doesn't excuse resembling another owner's name in it.
 - Groups with different owners and an application come before those of existing names only.
 - A group lists existing names first. Each name is compared with the first, unless it's an
   application by that same owner and the group has another owner's name to show.
-- If a row's name and owner come to over 512 bytes, other names only refer to it by its line.
+- Names are cut into pieces wherever the parts before the cut are linked in all of them. Brackets go
+  by the whole group's pieces, and chains by those of just the two names that are compared.
+- Unless it's between two letters that single-letter rows link, a chain spells out the piece's letters
+  that have sequences, then changes single letters, and then joins sequences into the other piece's
+  letters, each from left to right. Of a letter's sequences, it uses the first in the table.
+- If a row's name and owner come to over 512 bytes, other names only refer to it by its line. Their
+  chains still show the pieces of it that they differ in.
 - An existing name that resembles nothing and needs no review isn't listed.
 - Letters are numbered from 1 in the decoded name, dots included.
 - A character that's invisible, or could be taken for the report's own marks, is shown as `<U+202E>`.
