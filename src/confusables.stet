@@ -2,26 +2,38 @@
 import graph
 import ./letters { small }
 
-// A row of the table, as the reviewer wrote it.
-pub data Link { left: Char, right: Char, line: Size }
+// One letter, or a sequence of them.
+pub type Cell = List<Char> where 1 <= it.size <= 4
 
-// Whether this row says that these small letters look alike. A row works in both directions.
-fn Link.joins(self, a: Char, b: Char) -> Bool {
-  (small(@left) == a and small(@right) == b) or (small(@left) == b and small(@right) == a)
+// A row of the table, as the reviewer wrote it.
+pub data Link { left: Cell, right: Cell, line: Size } where left.size == 1 or right.size == 1
+
+// A row says that one small letter looks like one or more others, whichever cell comes first.
+fn Link.letter(self) -> Char {
+  small(if @left.size == 1 { @left[0] } else { @right[0] })
 }
 
-// What a name reduces to: for each letter, the lowest code point that it can be mistaken for.
+fn Link.lookalike(self) -> List<Char> {
+  if @left.size == 1 { @right.map(small) } else { @left.map(small) }
+}
+
+fn Link.has_sequence(self) -> Bool { @left.size > 1 or @right.size > 1 }
+
+// What a name reduces to. Its letters that have sequences are spelled out, and then each letter
+// becomes the lowest code point that single-letter rows link it to, which is its root.
 pub type Shape = List<Size>
 
 pub type Table {
   pub readonly links: List<Link>,
-  roots: List<Size>,  // This is indexed by code point, and ends at the highest one in the table.
+  // This is indexed by code point, and ends at the highest one that has a cell to itself.
+  roots: List<Size>,
   // This has a node for each of those code points, and an edge for each link.
   network: graph.Network,
-  costs: List<u32>,  // Every link costs 1, so the cheapest chain is the shortest.
+  costs: List<u32>,            // Every link costs 1, so the cheapest chain is the shortest.
+  sequences: Map<Size, Link>,  // For each root, the first row that gives its letters a sequence.
 }
   claim every link in @links {
-    root(@roots, small(link.left)) == root(@roots, small(link.right))
+    link.has_sequence() or root(@roots, small(link.left[0])) == root(@roots, small(link.right[0]))
   }
 
   // Letters are merged if the table links them, and only then.
@@ -31,19 +43,21 @@ pub type Table {
     }
   }
 
-// Whether some chain of these rows leads from one code point to the other. Such a chain either does
-// without the last row, or crosses it once, in one direction or the other.
+// Whether some chain of single-letter rows leads from one code point to the other. Such a chain
+// either does without the last row, or crosses it once, in one direction or the other.
 pub spec fn are_linked(links: [Link], a: Int, b: Int) -> Bool {
   last = links.last() else return a == b
   rest = links[..links.size - 1]
-  left = Int(small(last.left))
-  right = Int(small(last.right))
+  if last.has_sequence() { return are_linked(rest, a, b) }
+
+  left = Int(small(last.left[0]))
+  right = Int(small(last.right[0]))
   are_linked(rest, a, b)
     or (are_linked(rest, a, left) and are_linked(rest, right, b))
     or (are_linked(rest, a, right) and are_linked(rest, left, b))
 }
 
-// A letter that's past the end of `roots` is in no row, so it only looks like itself.
+// A letter that's past the end of `roots` is in no single-letter row, so it's its own root.
 fn root(roots: [Size], letter: Char) -> Size { roots.get(Int(letter)) else Int(letter) }
 
 pub fn Table.new(take links: List<Link>) -> Table {
@@ -61,15 +75,46 @@ pub fn Table.new(take links: List<Link>) -> Table {
       if a >= end { sets.smallest_in_set(a) == a } else { sets.smallest_in_set(a) < end }
     }
 
-    left = Int(small(link.left))
-    right = Int(small(link.right))
+    // A row with a sequence merges nothing, so its edge leads back to its own letter.
+    left = Int(link.letter())
+    right = if link.has_sequence() { left } else { Int(small(link.right[0])) }
     _ = sets.union(left, right)
     edges.push((left, right))
     end = max(end, max(left, right) + 1)
   }
 
   network = graph.Network.undirected(end, edges) else panic("a table has at most 2^30 rows")
-  Table { links, roots: sets.labels(end), network, costs: List.filled(edges.size, u32(1)) }
+  roots = sets.labels(end)
+  sequences = sequences_by_root(links, roots)
+  Table { links, roots, network, costs: List.filled(edges.size, u32(1)), sequences }
+}
+
+fn sequences_by_root(links: [Link], roots: [Size]) -> Map<Size, Link> {
+  var sequences = Map<Size, Link>()
+  for link in links {
+    if link.has_sequence() {
+      _ = sequences.get_or_insert(root(roots, link.letter()), link)
+    }
+  }
+
+  sequences
+}
+
+fn Table.sequence_row(self, letter: Char) -> read Link? { @sequences.get(root(@roots, letter)) }
+
+// Puts its sequence in place of each letter that has one.
+fn Table.spelled_out(self, name: [Char]) -> List<Char> {
+  var letters = List<Char>()
+  letters.reserve(name.size)
+  for letter in name {
+    if @sequence_row(letter) is some(link) {
+      letters.append(link.lookalike())
+    } else {
+      letters.push(letter)
+    }
+  }
+
+  letters
 }
 
 // Whether the table links each letter of one name to that letter of the other.
@@ -77,7 +122,9 @@ pub spec fn Table.links_names(self, a: [Char], b: [Char]) -> Bool {
   a.size == b.size and every at in 0..a.size { are_linked(@links, Int(a[at]), Int(b[at])) }
 }
 
-pub fn Table.shape(self, name: [Char]) -> Shape { name.map(letter => root(@roots, letter)) }
+pub fn Table.shape(self, name: [Char]) -> Shape {
+  @spelled_out(name).map(letter => root(@roots, letter))
+}
 
 pub proof fn only_linked_names_share_a_shape(confusables: Table, a: [Char], b: [Char]) {
   claim (confusables.shape(a) == confusables.shape(b)) == confusables.links_names(a, b)
@@ -86,7 +133,7 @@ pub proof fn only_linked_names_share_a_shape(confusables: Table, a: [Char], b: [
 // If no row leads out of a set of letters, then none of them is linked to a letter outside it.
 proof fn links_stay_inside(links: [Link], inside: [Int], a: Int, b: Int) {
   require every link in links {
-    inside.has(Int(small(link.left))) == inside.has(Int(small(link.right)))
+    inside.has(Int(small(link.left[0]))) == inside.has(Int(small(link.right[0])))
   }
 
   claim if are_linked(links, a, b) { inside.has(a) == inside.has(b) }
@@ -94,10 +141,10 @@ proof fn links_stay_inside(links: [Link], inside: [Int], a: Int, b: Int) {
   last = links.last() else return
   rest = links[..links.size - 1]
   links_stay_inside(rest, inside, a, b)
-  links_stay_inside(rest, inside, a, Int(small(last.left)))
-  links_stay_inside(rest, inside, a, Int(small(last.right)))
-  links_stay_inside(rest, inside, Int(small(last.left)), b)
-  links_stay_inside(rest, inside, Int(small(last.right)), b)
+  links_stay_inside(rest, inside, a, Int(small(last.left[0])))
+  links_stay_inside(rest, inside, a, Int(small(last.right[0])))
+  links_stay_inside(rest, inside, Int(small(last.left[0])), b)
+  links_stay_inside(rest, inside, Int(small(last.right[0])), b)
 }
 
 // This doesn't take `are_linked` on trust. Names stay apart if one has a letter from a set that no
@@ -110,7 +157,7 @@ pub proof fn unlinked_names_stay_apart(
   inside: [Int],
 ) {
   require every link in confusables.links {
-    inside.has(Int(small(link.left))) == inside.has(Int(small(link.right)))
+    inside.has(Int(small(link.left[0]))) == inside.has(Int(small(link.right[0])))
   }
 
   require at < a.size and at < b.size and inside.has(Int(a[at])) and not inside.has(Int(b[at]))
@@ -127,7 +174,7 @@ pub spec fn Table.is_chain(self, from: Char, to: Char, steps: [Step]) -> Bool {
   step = steps.last() else return from == to
   before = steps[..steps.size - 1]
   previous = if before.last() is some(earlier) { earlier.letter } else { from }
-  ends = (small(step.link.left), small(step.link.right))
+  ends = (small(step.link.left[0]), small(step.link.right[0]))
   step.letter == to
     and @links.has(step.link)
     and (ends == (previous, to) or ends == (to, previous))
@@ -154,11 +201,12 @@ pub fn Table.chain(self, from: Char, to: Char) -> List<Step> {
     invariant @is_chain(from, reached, steps)
 
     link = @links[edge]
-    letter = if small(link.left) == reached { small(link.right) } else { small(link.left) }
-    if not link.joins(reached, letter) {
+    (left, right) = (small(link.left[0]), small(link.right[0]))
+    if link.has_sequence() or (left != reached and right != reached) {
       panic("each row of a path begins where the last one ended")
     }
 
+    letter = if left == reached { right } else { left }
     steps.push(Step { link, letter })
     reached = letter
   }

@@ -1,3 +1,4 @@
+import ./rewriting { Model, Rule, ShortWord, chars_of }
 import ./samples { Letter, Row, generated_table, model_distance, table_of }
 
 fn look_alike(rows: [Str], a: Str, b: Str) -> Bool {
@@ -34,6 +35,29 @@ test "two letters have one shape just when rows link them" (rows: List<Row>) {
       expect (confusables.shape([a.char]) == confusables.shape([b.char])) == is_linked
     }
   }
+}
+
+expect look_alike(["m,rn"], "microsoft", "rnicrosoft") and look_alike(["rn,m"], "mrn", "rnm")
+expect not look_alike(["m,rn"], "m", "nr") and not look_alike(["m,rn"], "m", "r.n")
+expect look_alike(["w,vv"], "vw", "wv") and not look_alike(["w,vv"], "vw", "ww")
+expect look_alike(["m,rn", "м,rn"], "m", "м")
+expect look_alike(["D,cI"], "d", "ci") and not look_alike(["D,cI"], "d", "cl")
+
+test "single-letter rows work on both sides of a sequence, in any order" {
+  rows: List<Str> = ["d,cl", "l1", "dԁ"]
+  expect look_alike(each(rows, rows.reversed()), each("d", "ԁ"), each("cl", "c1"))
+}
+
+test "two names have one shape just when rows can turn one into the other" (
+  rules: List<Rule>,
+  a: ShortWord,
+  other: ShortWord,
+  choices: List<u8>,
+) {
+  model = Model.accepting(rules)
+  confusables = Table(model.links())
+  b = model.disguised(each(a, other, a.reversed()), choices)
+  expect (confusables.shape(chars_of(a)) == confusables.shape(chars_of(b))) == model.can_turn(a, b)
 }
 
 fn chain_text(rows: [Str], from: Char, to: Char) -> Text {

@@ -26,7 +26,7 @@ pub fn read_entries(text: Str, kind: Kind) -> List<Entry> {
 pub fn read_table(text: Str) -> Table {
   var links = List<Link>()
   each_row(text, "letter", "lookalike", (left, right, line) => {
-    links.push(Link { left: read_letter(left, line), right: read_letter(right, line), line })
+    links.push(Link { left: [read_letter(left, line)], right: [read_letter(right, line)], line })
   })
 
   Table(links)

@@ -69,7 +69,7 @@ test "a blank name goes to review" {
 
 test "a letter is a character or a code point" {
   expect read_table("letter,lookalike\na,{each("а", "U+0430", "u+430")}\n").links
-    == [Link { left: 'a', right: 'а', line: 2 }]
+    == [Link { left: ['a'], right: ['а'], line: 2 }]
 }
 
 test "a cell that isn't one letter is refused" {

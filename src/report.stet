@@ -128,10 +128,10 @@ fn comparison(entry: Entry, other: Entry, confusables: Table) -> Text {
 fn step_text(step: Step) -> Text {
   link = step.link
   text = "like {display.identified(step.letter)}, by table line {link.line}"
-  if small(link.left) == link.left and small(link.right) == link.right { return text }
+  if link.left.map(small) == link.left and link.right.map(small) == link.right { return text }
 
   // The likeness may only show in capitals, as with I and l.
-  "{text}, which pairs {display.letter(link.left)} with {display.letter(link.right)}"
+  "{text}, which pairs {display.name(link.left)} with {display.name(link.right)}"
 }
 
 // Any number of names may be compared with one row, so a huge one could bury the report.

@@ -4,16 +4,21 @@ import ./confusables { Link, Table }
 import ./groups { Entry, Kind, Verdict }
 import ./names { Name }
 
-// Makes a table from rows such as "l1". The first is on line 2, below the header.
-pub fn table_of(rows: [Str]) -> Table {
-  var links = List<Link>()
-  for index, row in rows {
-    [left, right] = row.char_list() else panic("a row has two letters")
-    links.push(Link { left, right, line: index + 2 })
-  }
+// Reads rows such as "l1" and "m,rn". The first is on line 2, below the header.
+pub fn links_of(rows: [Str]) -> List<Link> {
+  List.filled_by(rows.size, index => {
+    row = rows[index].char_list()
+    (left, right) = if row.find(',') is some(at) {
+      (row[..at], row[at + 1..])
+    } else {
+      (row[..1], row[1..])
+    }
 
-  Table(links)
+    Link { left, right, line: index + 2 }
+  })
 }
+
+pub fn table_of(rows: [Str]) -> Table { Table(links_of(rows)) }
 
 pub fn existing(name: Str, owner: Str) -> Entry {
   Entry { name: Name.read(name), owner, kind: :existing, line: 0 }

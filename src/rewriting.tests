@@ -1,0 +1,124 @@
+// Generated tables with sequences, and a slow model that links names by trying their rows.
+import ./confusables { Link }
+import ./samples { Cell, Letter, Row, links_of, model_distance }
+
+pub type Word = List<Letter>
+pub type ShortWord = List<Letter> where 1 <= it.size <= 3
+
+pub fn chars_of(word: [Letter]) -> List<Char> { word.map(letter => letter.char) }
+
+// A row that may have a sequence, in either of its cells.
+pub data Rule { letter: Cell, lookalike: Cells, is_reversed: Bool }
+
+pub type Cells = List<Cell> where 1 <= it.size <= 4
+
+// The row's two cells, as they're written in the table.
+pub fn Rule.cells(self) -> List<Text> {
+  cells: List<Text> = ["{@letter.char()}", @lookalike.map(cell => "{cell.char()}").join("")]
+  if @is_reversed { cells.reversed() } else { cells }
+}
+
+pub fn Rule.word(self) -> Word { @lookalike.map(cell => cell.letter) }
+
+pub data Model { rules: List<Rule> }
+
+pub fn Model.links(self) -> List<Link> {
+  texts = @rules.map(rule => rule.cells().join(","))
+  links_of(texts.map(text => text[..]))
+}
+
+// How few single-letter rows lead from one letter to another, if any do.
+pub fn Model.distance(self, from: Letter, to: Letter) -> Int? {
+  rows: List<Row> =
+    @rules.filter_map(rule => if rule.lookalike is [only] { (rule.letter, only) } else { none })
+  model_distance(rows, from, to)
+}
+
+fn Model.match_letter_for_letter(self, a: [Letter], b: [Letter]) -> Bool {
+  if a.size != b.size { return false }
+  for at, letter in a {
+    if @distance(letter, b[at]) is none { return false }
+  }
+
+  true
+}
+
+pub fn Model.sequences_of(self, letter: Letter) -> List<Word> {
+  @rules
+    .filter(rule => rule.lookalike.size > 1 and @distance(letter, rule.letter.letter) is not none)
+    .map(rule => rule.word())
+}
+
+// Whether this row's sequence is a reason to refuse the table.
+pub fn Model.is_at_fault(self, rule: Rule) -> Bool {
+  word = rule.word()
+  word.size > 1
+    and (@sequences_of(rule.letter.letter).any(other => not @match_letter_for_letter(word, other))
+      or word.any(letter => not @sequences_of(letter).is_empty()))
+}
+
+// Most generated tables would be refused, so this leaves out each row that would cause that.
+pub fn Model.accepting(rules: [Rule]) -> Model {
+  var model = Model { rules: [] }
+  for rule in rules {
+    model.rules.push(rule)
+    if model.rules.any(kept => model.is_at_fault(kept)) { _ = model.rules.pop() }
+  }
+
+  model
+}
+
+// Every word that one use of one row makes of this one.
+pub fn Model.rewrites(self, word: [Letter]) -> List<Word> {
+  @rules.flat_map(rule => rule.rewrites(word, (a, b) => a == b))
+}
+
+fn Rule.rewrites(self, word: [Letter], matches: fn([Letter], [Letter]) -> Bool) -> List<Word> {
+  letter: Word = [@letter.letter]
+  var found = List<Word>()
+  for (from, to) in [(letter, @word()), (@word(), letter)] {
+    for at in 0..=word.size - from.size {
+      end = at + from.size
+      if matches(word[at..end], from) { found.push(word[..at] + to + word[end..]) }
+    }
+  }
+
+  found
+}
+
+// Uses one row for each choice, wherever that choice falls.
+pub fn Model.disguised(self, word: [Letter], choices: [u8]) -> Word {
+  var reached = copy word
+  for choice in choices {
+    options = @rewrites(reached)
+    if not options.is_empty() { reached = options[Int(choice) % options.size] }
+  }
+
+  reached
+}
+
+// Tries each row with a sequence, in both directions, wherever single-letter rows could make it
+// fit.
+pub fn Model.can_turn(self, from: [Letter], to: [Letter]) -> Bool {
+  rules = @rules.filter(rule => rule.lookalike.size > 1)
+  firsts = Letter.all.map(
+    letter => Letter.all.first_where(other => @distance(letter, other) is not none) else letter
+  )
+  var reached: List<Word> = [standing_for(from, firsts)], tried = 0
+  while tried < reached.size {
+    for rule in rules {
+      for word in rule.rewrites(reached[tried], (a, b) => a == standing_for(b, firsts)) {
+        reached.push_unique(standing_for(word, firsts))
+      }
+    }
+
+    tried += 1
+  }
+
+  reached.has(standing_for(to, firsts))
+}
+
+// The search keeps one word for all those that match it letter for letter.
+fn standing_for(word: [Letter], firsts: [Letter]) -> Word {
+  word.map(letter => firsts[Int(letter)])
+}
