@@ -1,6 +1,6 @@
 // The reviewer's table of confusable letters, merged into sets by union-find.
 import graph
-import ./letters { small }
+import ./letters { is_unfit, small }
 
 // One letter, or a sequence of them.
 pub type Cell = List<Char> where 1 <= it.size <= 4
@@ -9,11 +9,11 @@ pub type Cell = List<Char> where 1 <= it.size <= 4
 pub data Link { left: Cell, right: Cell, line: Size } where left.size == 1 or right.size == 1
 
 // A row says that one small letter looks like one or more others, whichever cell comes first.
-fn Link.letter(self) -> Char {
+pub fn Link.letter(self) -> Char {
   small(if @left.size == 1 { @left[0] } else { @right[0] })
 }
 
-fn Link.lookalike(self) -> List<Char> {
+pub fn Link.lookalike(self) -> List<Char> {
   if @left.size == 1 { @right.map(small) } else { @left.map(small) }
 }
 
@@ -60,8 +60,18 @@ pub spec fn are_linked(links: [Link], a: Int, b: Int) -> Bool {
 // A letter that's past the end of `roots` is in no single-letter row, so it's its own root.
 fn root(roots: [Size], letter: Char) -> Size { roots.get(Int(letter)) else Int(letter) }
 
+fn roots_of(roots: [Size], letters: [Char]) -> Shape { letters.map(letter => root(roots, letter)) }
+
+// Why a table is refused. The sequence that's at fault is `link`'s.
+pub data Fault { link: Link, reason: Reason }
+
+pub type Reason =
+  | unfit(character: Char)
+  | second_sequence(first: Link)
+  | nested(letter: Char, inner: Link)
+
 pub fn Table.new(take links: List<Link>) -> Table {
-  claim result.links == old links
+  claim if succeeds { result.links == old links }
 
   var sets = graph.UnionFind.new(), edges = List<(Int, Int)>(), end: Size = 0
   for at, link in links {
@@ -86,6 +96,10 @@ pub fn Table.new(take links: List<Link>) -> Table {
   network = graph.Network.undirected(end, edges) else panic("a table has at most 2^30 rows")
   roots = sets.labels(end)
   sequences = sequences_by_root(links, roots)
+  for link in links {
+    if reason_to_refuse(link, roots, sequences) is some(reason) { fail Fault { link, reason } }
+  }
+
   Table { links, roots, network, costs: List.filled(edges.size, u32(1)), sequences }
 }
 
@@ -98,6 +112,22 @@ fn sequences_by_root(links: [Link], roots: [Size]) -> Map<Size, Link> {
   }
 
   sequences
+}
+
+// A name only has one shape if each letter can be spelled out in just one way, and just once.
+fn reason_to_refuse(link: Link, roots: [Size], sequences: Map<Size, Link>) -> Reason? {
+  if not link.has_sequence() { return none }
+
+  sequence = link.lookalike()
+  if sequence.first_where(is_unfit) is some(character) { return :unfit(character) }
+
+  first = sequences[root(roots, link.letter())]
+  if roots_of(roots, first.lookalike()) != roots_of(roots, sequence) {
+    return :second_sequence(first)
+  }
+
+  letter = try sequence.first_where(each => sequences.has(root(roots, each)))
+  :nested(letter, sequences[root(roots, letter)])
 }
 
 fn Table.sequence_row(self, letter: Char) -> read Link? { @sequences.get(root(@roots, letter)) }
@@ -122,9 +152,7 @@ pub spec fn Table.links_names(self, a: [Char], b: [Char]) -> Bool {
   a.size == b.size and every at in 0..a.size { are_linked(@links, Int(a[at]), Int(b[at])) }
 }
 
-pub fn Table.shape(self, name: [Char]) -> Shape {
-  @spelled_out(name).map(letter => root(@roots, letter))
-}
+pub fn Table.shape(self, name: [Char]) -> Shape { roots_of(@roots, @spelled_out(name)) }
 
 pub proof fn only_linked_names_share_a_shape(confusables: Table, a: [Char], b: [Char]) {
   claim (confusables.shape(a) == confusables.shape(b)) == confusables.links_names(a, b)

@@ -1,5 +1,5 @@
 import ./rewriting { Model, Rule, ShortWord, chars_of }
-import ./samples { Letter, Row, generated_table, model_distance, table_of }
+import ./samples { Letter, Row, generated_table, links_of, model_distance, table_of }
 
 fn look_alike(rows: [Str], a: Str, b: Str) -> Bool {
   confusables = table_of(rows)
@@ -58,6 +58,48 @@ test "two names have one shape just when rows can turn one into the other" (
   confusables = Table(model.links())
   b = model.disguised(each(a, other, a.reversed()), choices)
   expect (confusables.shape(chars_of(a)) == confusables.shape(chars_of(b))) == model.can_turn(a, b)
+}
+
+test "a sequence can't hold a dot, or a character that a host name can't" {
+  unfit = each('.', ' ', '_', '\u{2064}', '\u{a0}')
+  expect Table(links_of([each("m,r{unfit}", "{unfit}rn,m")])) fails Fault { reason: :unfit(_), .. }
+
+  // A letter that's alone in its cell may still be anything.
+  expect look_alike(["{unfit},rn"], "{unfit}", "rn")
+}
+
+test "a letter can't have two sequences that differ" {
+  rows = each<List<Str>>(
+    ["m,rn", "m,nn"],
+    ["m,rn", "M,rnn"],
+    ["m,rn", "м,nn", "mx", "xм"],
+    ["m,rn", "m,rn", "m,nr"],
+  )
+  expect Table(links_of(each(rows, rows.reversed()))) fails Fault {
+    reason: :second_sequence(_),
+    ..,
+  }
+}
+
+expect look_alike(["d,cl", "d,c1", "l1"], "d", "c1") and look_alike(["m,rn", "RN,M"], "m", "rn")
+
+test "a letter inside a sequence can't have one itself" {
+  rows = each<List<Str>>(["m,mm"], ["m,rn", "n,ri"], ["w,vv", "vw"], ["m,rN", "nx", "x,ri"])
+  expect Table(links_of(each(rows, rows.reversed()))) fails Fault { reason: :nested(_, _), .. }
+}
+
+test "a table is refused just when a sequence is at fault, and that row is named" (
+  rules: List<Rule>,
+  extra: Rule,
+) {
+  sound = Model.accepting(rules).rules
+  model = Model { rules: each(rules, sound + [extra], [extra] + sound) }
+  _ = Table(model.links()) catch fault {
+    expect model.is_at_fault(model.rules[fault.link.line - 2])
+    return
+  }
+
+  expect not model.rules.any(rule => model.is_at_fault(rule))
 }
 
 fn chain_text(rows: [Str], from: Char, to: Char) -> Text {

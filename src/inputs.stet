@@ -2,7 +2,8 @@
 // row could clear an application that it should have flagged.
 import csv
 import unicode
-import ./confusables { Link, Table }
+import ./confusables { Fault, Link, Table }
+import ./display
 import ./groups { Entry, Kind }
 import ./letters { is_visible }
 import ./names { Name }
@@ -29,7 +30,27 @@ pub fn read_table(text: Str) -> Table {
     links.push(Link { left: [read_letter(left, line)], right: [read_letter(right, line)], line })
   })
 
-  Table(links)
+  Table(links) catch fault {
+    fail InvalidRow { line: fault.link.line, message: fault_words(fault) }
+  }
+}
+
+fn fault_words(fault: Fault) -> Text {
+  sequence = "the sequence {display.name(fault.link.lookalike())}"
+  match fault.reason {
+    :unfit('.') => "{sequence} has a dot"
+    :unfit(character) =>
+      "{sequence} has {display.code_point(character)}, which doesn't belong in a host name"
+    :second_sequence(first) =>
+      "{display.letter(fault.link.letter())} has {sequence} and {sequence_on_its_line(first)}, "
+        + "which single-letter rows don't link letter for letter"
+    :nested(letter, inner) =>
+      "{sequence} has {display.letter(letter)}, which itself has {sequence_on_its_line(inner)}"
+  }
+}
+
+fn sequence_on_its_line(link: Link) -> Text {
+  "the sequence {display.name(link.lookalike())} on line {link.line}"
 }
 
 fn read_letter(cell: Str, line: Size) -> Char {

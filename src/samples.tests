@@ -18,7 +18,9 @@ pub fn links_of(rows: [Str]) -> List<Link> {
   })
 }
 
-pub fn table_of(rows: [Str]) -> Table { Table(links_of(rows)) }
+pub fn table_of(rows: [Str]) -> Table {
+  Table(links_of(rows)) catch _ { panic("a sample table has no fault") }
+}
 
 pub fn existing(name: Str, owner: Str) -> Entry {
   Entry { name: Name.read(name), owner, kind: :existing, line: 0 }
