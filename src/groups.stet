@@ -269,16 +269,3 @@ pub fn Group.counterparts(self) -> List<Size> {
     0
   })
 }
-
-// For each position in the group's names, whether any two of them have different letters there.
-pub fn Group.differing_letters(self) -> List<Bool> {
-  claim result.size == @members[0].name.letters.size
-  claim every at in 0..result.size {
-    result[at] == any a in @members {
-      any b in @members { a.name.letters.get(at) != b.name.letters.get(at) }
-    }
-  }
-
-  first = @members[0].name.letters
-  List.filled_by(first.size, at => @members.any(member => member.name.letters.get(at) != first[at]))
-}

@@ -4,6 +4,7 @@ import ./display
 import ./groups { Entry, Group, Kind, Standing, Verdict }
 import ./letters { small }
 import ./names { Problem }
+import ./pieces { CutName }
 
 table verdict_words(verdict: Verdict) -> Str {
   :flagged        => "FLAGGED: could pass for someone else's name"
@@ -77,11 +78,12 @@ fn group_title(group: Group) -> Text {
 }
 
 fn group_text(group: Group, confusables: Table) -> Text {
-  differs = group.differing_letters()
+  cut_names = pieces.cut(group.members.map(member => member.name.letters[..]), confusables)
+  differs = pieces.differing(cut_names)
   var text = "\nA {group_title(group)}\n"
   counterparts = group.counterparts()
   for at, member in group.members {
-    text.add("  {marked(member.name.letters, differs)}\n    {origin(member)}\n")
+    text.add("  {marked(cut_names[at], differs)}\n    {origin(member)}\n")
     if shown_verdict(group, member) is some(verdict) { text.add("    {verdict_words(verdict)}\n") }
 
     if counterparts[at] != at {
@@ -92,11 +94,12 @@ fn group_text(group: Group, confusables: Table) -> Text {
   text
 }
 
-// Puts brackets around each letter that isn't the same throughout the group.
-fn marked(name: [Char], differs: [Bool]) -> Text {
+// Puts brackets around each piece that isn't the same throughout the group.
+fn marked(name: CutName, differs: [Bool]) -> Text {
   var text = ""
-  for at, letter in name {
-    text.add(if differs[at] { "[{display.letter(letter)}]" } else { display.letter(letter) })
+  for index, is_marked in differs {
+    piece = display.name(name.piece(index))
+    text.add(if is_marked { "[{piece}]" } else { piece })
   }
 
   text

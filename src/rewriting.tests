@@ -122,3 +122,21 @@ pub fn Model.can_turn(self, from: [Letter], to: [Letter]) -> Bool {
 fn standing_for(word: [Letter], firsts: [Letter]) -> Word {
   word.map(letter => firsts[Int(letter)])
 }
+
+// Cuts `word` after each of its beginnings that can turn into a beginning of all the others.
+pub fn Model.pieces(self, word: [Letter], others: [Word]) -> List<Word> {
+  var found = List<Word>(), start = 0
+  for end in 1..=word.size {
+    is_cut = others.all(
+      other => List
+        .filled_by(other.size, at => at + 1)
+        .any(size => @can_turn(word[..end], other[..size]))
+    )
+    if is_cut {
+      found.push(word[start..end])
+      start = end
+    }
+  }
+
+  found
+}
