@@ -205,31 +205,65 @@ pub proof fn unlinked_names_stay_apart(
   links_stay_inside(confusables.links, inside, Int(a[at]), Int(b[at]))
 }
 
-// One step along a chain: `link` leads from the letter before it to `letter`.
-pub data Step { link: Link, letter: Char }
+// One use of a row, which puts the small letters of one of its cells in place of the other's.
+pub data Step { link: Link, from: List<Char>, to: List<Char> }
 
-// Whether `steps` lead from one letter to the other, using only rows of this table.
-pub spec fn Table.is_chain(self, from: Char, to: Char, steps: [Step]) -> Bool {
+// Whether `steps` can turn one name into the other, using only rows of this table. Each step may
+// be used anywhere in the name.
+pub spec fn Table.is_chain(self, from: [Char], to: [Char], steps: [Step]) -> Bool {
   step = steps.last() else return from == to
-  before = steps[..steps.size - 1]
-  previous = if before.last() is some(earlier) { earlier.letter } else { from }
-  ends = (small(step.link.left[0]), small(step.link.right[0]))
-  step.letter == to
-    and @links.has(step.link)
-    and (ends == (previous, to) or ends == (to, previous))
-    and @is_chain(from, previous, before)
+  cells = (step.link.left.map(small), step.link.right.map(small))
+  @links.has(step.link)
+    and (cells == (step.from, step.to) or cells == (step.to, step.from))
+    and any at in 0..=to.size - step.to.size {
+      end = at + step.to.size
+      to[at..end] == step.to
+        and @is_chain(from, to[..at] + step.from + to[end..], steps[..steps.size - 1])
+    }
 }
 
-// Letters that a chain links have the same shape, however long the chain is.
-pub proof fn chain_keeps_shape(confusables: Table, from: Char, to: Char, steps: [Step]) {
+// Names that a chain links have the same shape, however long the chain is.
+pub proof fn chain_keeps_shape(confusables: Table, from: [Char], to: [Char], steps: [Step]) {
   require confusables.is_chain(from, to, steps)
-  claim root(confusables.roots, from) == root(confusables.roots, to)
+  claim confusables.shape(from) == confusables.shape(to)
 }
 
-// Returns a shortest chain between two small letters, which have to have the same shape.
-pub fn Table.chain(self, from: Char, to: Char) -> List<Step> {
-  require root(@roots, from) == root(@roots, to)
+// Whether single-letter rows link these small letters.
+pub fn Table.links_letters(self, a: Char, b: Char) -> Bool { root(@roots, a) == root(@roots, b) }
+
+// Returns a chain between two pieces that have the same shape. It spells out the letters of
+// `from`, changes single letters, and then joins sequences into the letters of `to`.
+pub fn Table.chain(self, from: [Char], to: [Char]) -> List<Step> {
+  require @shape(from) == @shape(to)
   claim @is_chain(from, to, result)
+
+  var steps = List<Step>()
+  for letter in from { steps.append(@spelling_chain(letter)) }
+
+  goals = @spelled_out(to)
+  for at, letter in @spelled_out(from) { steps.append(@letter_chain(letter, goals[at])) }
+  for letter in to { steps.append(@joining_chain(letter)) }
+  steps
+}
+
+// Leads from a letter to its sequence, if it has one. That may be in another letter's row.
+fn Table.spelling_chain(self, letter: Char) -> List<Step> {
+  link = @sequence_row(letter) else return []
+  @letter_chain(letter, link.letter())
+    + [Step { link, from: [link.letter()], to: link.lookalike() }]
+}
+
+// Leads back from that sequence to the letter.
+fn Table.joining_chain(self, letter: Char) -> List<Step> {
+  link = @sequence_row(letter) else return []
+  [Step { link, from: link.lookalike(), to: [link.letter()] }]
+    + @letter_chain(link.letter(), letter)
+}
+
+// Returns a shortest chain of single-letter rows between two small letters.
+pub fn Table.letter_chain(self, from: Char, to: Char) -> List<Step> {
+  require @links_letters(from, to)
+  claim @is_chain([from], [to], result)
 
   if from == to { return [] }
   path = @network.shortest_path(Int(from), Int(to), @costs)
@@ -237,7 +271,7 @@ pub fn Table.chain(self, from: Char, to: Char) -> List<Step> {
 
   var steps = List<Step>(), reached = from
   for edge in path.edges {
-    invariant @is_chain(from, reached, steps)
+    invariant @is_chain([from], [reached], steps)
 
     link = @links[edge]
     (left, right) = (small(link.left[0]), small(link.right[0]))
@@ -246,7 +280,7 @@ pub fn Table.chain(self, from: Char, to: Char) -> List<Step> {
     }
 
     letter = if left == reached { right } else { left }
-    steps.push(Step { link, letter })
+    steps.push(Step { link, from: [reached], to: [letter] })
     reached = letter
   }
 
@@ -262,12 +296,6 @@ pub proof fn linked_names_share_a_shape(
   chains: [List<Step>],
 ) {
   require a.size == b.size and chains.size == a.size
-  require every at in 0..a.size { confusables.is_chain(a[at], b[at], chains[at]) }
+  require every at in 0..a.size { confusables.is_chain([a[at]], [b[at]], chains[at]) }
   claim confusables.shape(a) == confusables.shape(b)
-
-  prove every at in 0..a.size {
-    root(confusables.roots, a[at]) == root(confusables.roots, b[at])
-  } by {
-    chain_keeps_shape(confusables, a[at], b[at], chains[at])
-  }
 }

@@ -1,3 +1,4 @@
+import ./display
 import ./rewriting { Model, Rule, ShortWord, chars_of }
 import ./samples { Letter, Row, generated_table, links_of, model_distance, table_of }
 
@@ -103,7 +104,10 @@ test "a table is refused just when a sequence is at fault, and that row is named
 }
 
 fn chain_text(rows: [Str], from: Char, to: Char) -> Text {
-  table_of(rows).chain(from, to).map(step => "{step.letter}{step.link.line}").join(" ")
+  table_of(rows)
+    .letter_chain(from, to)
+    .map(step => "{display.name(step.to)}{step.link.line}")
+    .join(" ")
 }
 
 expect chain_text(["ab", "cd", "db"], 'a', 'c') == "b2 d4 c3"
@@ -120,7 +124,21 @@ test "linked letters have a chain, and none is shorter" (rows: List<Row>) {
   for a in Letter.all {
     for b in Letter.all {
       distance = model_distance(rows, a, b) else continue
-      expect confusables.chain(a.char, b.char).size == distance
+      expect confusables.letter_chain(a.char, b.char).size == distance
     }
   }
+}
+
+fn piece_chain_text(rows: [Str], from: Str, to: Str) -> Text {
+  steps = table_of(rows).chain(from.char_list(), to.char_list())
+  steps.map(step => "{display.name(step.from)}>{display.name(step.to)}:{step.link.line}").join(" ")
+}
+
+expect piece_chain_text(["l1", "d,cl"], "c1", "d") == "1>l:2 cl>d:3"
+expect piece_chain_text(["l1", "CL,d"], "d", "c1") == "d>cl:3 l>1:2"
+expect piece_chain_text(["m,rn", "м,rn"], "м", "m") == "м>rn:3 rn>m:2"
+
+test "a chain spells out, changes letters and then joins, each from left to right" {
+  expect piece_chain_text(["w,vv", "wx", "uv", "y,uu"], "uxy", "yxv")
+    == "x>w:3 w>vv:2 y>uu:5 v>u:4 u>v:4 u>v:4 uu>y:5 vv>w:2 w>x:3"
 }

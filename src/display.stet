@@ -28,11 +28,12 @@ fn is_like_a_mark(character: Char) -> Bool {
   delimiters.has(character) or unicode.category(character) is :open_punctuation | :close_punctuation
 }
 
-// Tells a letter from its lookalikes, as in "а (U+0430 Cyrillic)".
-pub fn identified(character: Char) -> Text {
-  // An accent that's shown alone needs a dotted circle to sit on.
-  base = if is_mark(character) { "◌" } else { "" }
-  "{base}{letter(character)} ({code_point(character)}{script_suffix(character)})"
+// Tells letters from their lookalikes, as in "а (U+0430 Cyrillic)" or "c1 (U+0063 Latin, U+0031)".
+pub fn identified(characters: [Char]) -> Text {
+  // An accent with no letter before it needs a dotted circle to sit on.
+  base = if is_mark(characters[0]) { "◌" } else { "" }
+  codes = characters.map(character => code_point(character) + script_suffix(character))
+  "{base}{name(characters)} ({codes.join(", ")})"
 }
 
 fn script_suffix(character: Char) -> Text {

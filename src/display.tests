@@ -2,8 +2,10 @@ expect written_name("PayPal-1.рф") == "PayPal-1.рф"
 expect written_name("p[a] \u{202e}\n") == "p<U+005B>a<U+005D><U+0020><U+202E><U+000A>"
 expect quoted("Müller & Co. [EU]") == "\"Müller & Co. [EU]\""
 expect quoted("a\"\u{1b}\u{200b}<") == "\"a<U+0022><U+001B><U+200B><U+003C>\""
-expect identified('а') == "а (U+0430 Cyrillic)" and identified('1') == "1 (U+0031)"
-expect identified('\u{301}') == "◌\u{301} (U+0301)"
+expect identified(['а']) == "а (U+0430 Cyrillic)" and identified(['1']) == "1 (U+0031)"
+expect identified(['\u{301}']) == "◌\u{301} (U+0301)"
+expect identified(['c', '1']) == "c1 (U+0063 Latin, U+0031)"
+expect identified(['e', '\u{301}']) == "e\u{301} (U+0065 Latin, U+0301)"
 
 test "nothing that's shown can break a line or steer a terminal" (text: Text) {
   expect not "{quoted(text)}{written_name(text)}".chars.any(shown => shown.is_unsafe_to_print())

@@ -105,7 +105,7 @@ fn marked(name: CutName, differs: [Bool]) -> Text {
   text
 }
 
-// Shows the chain for each letter in which two members of a group differ.
+// Shows the chain for each piece in which two members of a group differ.
 fn comparison(entry: Entry, other: Entry, confusables: Table) -> Text {
   other_name = if is_too_long_to_repeat(other) {
     "the {place(other)}"
@@ -118,11 +118,34 @@ fn comparison(entry: Entry, other: Entry, confusables: Table) -> Text {
   }
 
   var text = "    compared with {other_name}:\n"
-  for at, letter in entry.name.letters {
-    goal = other.name.letters[at]
-    if letter == goal { continue }
-    text.add("      letter {at + 1} is {display.identified(letter)}\n")
-    for step in confusables.chain(letter, goal) { text.add("        {step_text(step)}\n") }
+  pair = pieces.cut([entry.name.letters, other.name.letters], confusables)
+  for index, differs in pieces.differing(pair) {
+    if differs {
+      text.add(
+        difference(pair[0].cuts[index], pair[0].piece(index), pair[1].piece(index), confusables)
+      )
+    }
+  }
+
+  text
+}
+
+// Shows how the piece that's at `start` in its name turns into `goal`.
+fn difference(start: Size, piece: [Char], goal: [Char], confusables: Table) -> Text {
+  if (piece, goal) is ([from], [to]) and confusables.links_letters(from, to) {
+    lines = confusables.letter_chain(from, to).map(step => "        {step_text(step)}\n")
+    return "      letter {start + 1} is {display.identified(piece)}\n{lines.join("")}"
+  }
+
+  subject = if piece.size == 1 {
+    "letter {start + 1} is"
+  } else {
+    "letters {start + 1}-{start + piece.size} are"
+  }
+
+  var text = "      {subject} {display.name(piece)}, in place of {display.name(goal)}\n"
+  for step in confusables.chain(piece, goal) {
+    text.add("        {display.identified(step.from)} is {step_text(step)}\n")
   }
 
   text
@@ -130,7 +153,7 @@ fn comparison(entry: Entry, other: Entry, confusables: Table) -> Text {
 
 fn step_text(step: Step) -> Text {
   link = step.link
-  text = "like {display.identified(step.letter)}, by table line {link.line}"
+  text = "like {display.identified(step.to)}, by table line {link.line}"
   if link.left.map(small) == link.left and link.right.map(small) == link.right { return text }
 
   // The likeness may only show in capitals, as with I and l.

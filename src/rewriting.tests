@@ -20,6 +20,11 @@ pub fn Rule.cells(self) -> List<Text> {
 
 pub fn Rule.word(self) -> Word { @lookalike.map(cell => cell.letter) }
 
+// What the row changes into what, each way round.
+pub fn Rule.directions(self) -> List<(Word, Word)> {
+  [([@letter.letter], @word()), (@word(), [@letter.letter])]
+}
+
 pub data Model { rules: List<Rule> }
 
 pub fn Model.links(self) -> List<Link> {
@@ -68,19 +73,11 @@ pub fn Model.accepting(rules: [Rule]) -> Model {
   model
 }
 
-// Every word that one use of one row makes of this one.
-pub fn Model.rewrites(self, word: [Letter]) -> List<Word> {
-  @rules.flat_map(rule => rule.rewrites(word, (a, b) => a == b))
-}
-
-fn Rule.rewrites(self, word: [Letter], matches: fn([Letter], [Letter]) -> Bool) -> List<Word> {
-  letter: Word = [@letter.letter]
+// Every word that's made by putting `to` in place of one `from`.
+pub fn replacements(word: [Letter], from: [Letter], to: [Letter]) -> List<Word> {
   var found = List<Word>()
-  for (from, to) in [(letter, @word()), (@word(), letter)] {
-    for at in 0..=word.size - from.size {
-      end = at + from.size
-      if matches(word[at..end], from) { found.push(word[..at] + to + word[end..]) }
-    }
+  for at in 0..word.size {
+    if word[at..].strip_prefix(from) is some(rest) { found.push(word[..at] + to + rest) }
   }
 
   found
@@ -88,9 +85,10 @@ fn Rule.rewrites(self, word: [Letter], matches: fn([Letter], [Letter]) -> Bool) 
 
 // Uses one row for each choice, wherever that choice falls.
 pub fn Model.disguised(self, word: [Letter], choices: [u8]) -> Word {
+  changes = @rules.flat_map(rule => rule.directions())
   var reached = copy word
   for choice in choices {
-    options = @rewrites(reached)
+    options = changes.flat_map(((from, to)) => replacements(reached, from, to))
     if not options.is_empty() { reached = options[Int(choice) % options.size] }
   }
 
@@ -100,14 +98,14 @@ pub fn Model.disguised(self, word: [Letter], choices: [u8]) -> Word {
 // Tries each row with a sequence, in both directions, wherever single-letter rows could make it
 // fit.
 pub fn Model.can_turn(self, from: [Letter], to: [Letter]) -> Bool {
-  rules = @rules.filter(rule => rule.lookalike.size > 1)
+  changes = @rules.filter(rule => rule.lookalike.size > 1).flat_map(rule => rule.directions())
   firsts = Letter.all.map(
     letter => Letter.all.first_where(other => @distance(letter, other) is not none) else letter
   )
   var reached: List<Word> = [standing_for(from, firsts)], tried = 0
   while tried < reached.size {
-    for rule in rules {
-      for word in rule.rewrites(reached[tried], (a, b) => a == standing_for(b, firsts)) {
+    for (before, after) in changes {
+      for word in replacements(reached[tried], standing_for(before, firsts), after) {
         reached.push_unique(standing_for(word, firsts))
       }
     }
