@@ -2,7 +2,7 @@
 // row could clear an application that it should have flagged.
 import csv
 import unicode
-import ./confusables { Fault, Link, Table }
+import ./confusables { Cell, Fault, Link, Table }
 import ./display
 import ./groups { Entry, Kind }
 import ./letters { is_visible }
@@ -26,8 +26,13 @@ pub fn read_entries(text: Str, kind: Kind) -> List<Entry> {
 
 pub fn read_table(text: Str) -> Table {
   var links = List<Link>()
-  each_row(text, "letter", "lookalike", (left, right, line) => {
-    links.push(Link { left: [read_letter(left, line)], right: [read_letter(right, line)], line })
+  each_row(text, "letter", "lookalike", (left_cell, right_cell, line) => {
+    (left, right) = (read_cell(left_cell, line), read_cell(right_cell, line))
+    if left.size > 1 and right.size > 1 {
+      fail InvalidRow { line, message: "only one cell of a row can be a sequence" }
+    }
+
+    links.push(Link { left, right, line })
   })
 
   Table(links) catch fault {
@@ -53,16 +58,23 @@ fn sequence_on_its_line(link: Link) -> Text {
   "the sequence {display.name(link.lookalike())} on line {link.line}"
 }
 
-fn read_letter(cell: Str, line: Size) -> Char {
-  parse_letter(cell) else fail InvalidRow {
+fn read_cell(cell: Str, line: Size) -> Cell {
+  parse_cell(cell) else fail InvalidRow {
     line,
-    message: "each letter has to be one character, or a code point such as U+0430",
+    message: "each cell has to be one to four characters, or code points such as U+0072 U+006E",
   }
 }
 
-fn parse_letter(cell: Str) -> Char? {
-  if cell.char_list() is [letter] { return letter }
-  digits = try cell.upper_ascii().strip_prefix("U+")
+fn parse_cell(cell: Str) -> Cell? {
+  if not cell.upper_ascii().starts_with("U+") { return Cell.of(cell.char_list()) }
+
+  var letters = List<Char>()
+  for code_point in cell.split(' ') { letters.push(try parse_code_point(code_point)) }
+  Cell.of(letters)
+}
+
+fn parse_code_point(text: Str) -> Char? {
+  digits = try text.upper_ascii().strip_prefix("U+")
   Char.of(try u32.of(try digits.parse_digits(16)))
 }
 

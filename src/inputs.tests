@@ -72,10 +72,55 @@ test "a letter is a character or a code point" {
     == [Link { left: ['a'], right: ['а'], line: 2 }]
 }
 
-test "a cell that isn't one letter is refused" {
-  cell = each("", "rn", "U+", "U+D800", "U+110000", "U+FFFFFFFFFFFFFFFFF", "U+-41")
+test "either cell can be a sequence of two to four characters or code points" {
+  (cell, letters) = each(
+    ("rn", "rn"),
+    (" гпгп ", "гпгп"),
+    ("Uu", "Uu"),
+    ("U+0072 U+006E", "rn"),
+    ("u+72 U+6e u+0049 U+433", "rnIг"),
+  )
+  sequence = letters.char_list()
+  expect read_table("letter,lookalike\nm,{cell}\n{cell},m\n").links == [
+    Link { left: ['m'], right: sequence, line: 2 },
+    Link { left: sequence, right: ['m'], line: 3 },
+  ]
+}
+
+test "a cell that isn't a letter or a sequence is refused" {
+  cell = each(
+    "",
+    "U+",
+    "U+D800",
+    "U+110000",
+    "U+FFFFFFFFFFFFFFFFF",
+    "U+-41",
+    "u+rn",
+    "rnrnr",
+    "U+72 U+6E U+72 U+6E U+72",
+    "U+72  U+6E",
+    "U+72\tU+6E",
+    "U+72U+6E",
+    "U+72 6E",
+    "U+72 n",
+    "r U+6E",
+  )
   expect read_table("letter,lookalike\nm,{cell}\n") fails InvalidRow { line: 2, .. }
 }
+
+fn refusal_of(rows: Str) -> Text {
+  _ = read_table("letter,lookalike\n{rows}") catch e { return "line {e.line}: {e.message}" }
+  "accepted"
+}
+
+expect refusal_of("l,1\nrn,nn") == "line 3: only one cell of a row can be a sequence"
+expect refusal_of("m,r.n") == "line 2: the sequence r.n has a dot"
+
+expect refusal_of("m,U+72 U+202E")
+  == "line 2: the sequence r<U+202E> has U+202E, which doesn't belong in a host name"
+
+expect refusal_of("n,ri\nm,rn")
+  == "line 3: the sequence rn has n, which itself has the sequence ri on line 2"
 
 test "the starter table catches well-known lookalikes, and keeps plain letters apart" {
   starter = read_table(starter_table)
