@@ -43,3 +43,6 @@ o,ó,latin small letter o with acute
 o,ọ,latin small letter o with dot below
 u,ú,latin small letter u with acute
 -,U+2010,typographer's hyphen
+m,rn,latin small letters r and n
+w,vv,latin small letter v twice
+d,cl,latin small letters c and l

@@ -124,11 +124,18 @@ expect refusal_of("n,ri\nm,rn")
 
 test "the starter table catches well-known lookalikes, and keeps plain letters apart" {
   starter = read_table(starter_table)
-  (real, fake) = each(("apple", "xn--80ak6aa92e"), ("paypal", "PAYPA1"), ("google", "g0οgIe"))
+  (real, fake) = each(
+    ("apple", "xn--80ak6aa92e"),
+    ("paypal", "PAYPA1"),
+    ("google", "g0οgIe"),
+    ("microsoft", "rnicrosoft"),
+    ("walmart", "vvalmart"),
+    ("dropbox", "clropbox"),
+  )
   expect starter.shape(Name.read(real).letters) == starter.shape(Name.read(fake).letters)
 
   alphabet = "abcdefghjklmnopqrstuvwxyz23456789-."  // The table links i to l on purpose.
-  expect Set.of(starter.shape(alphabet.char_list())).size == alphabet.size
+  expect Set.of(alphabet.chars.map(letter => starter.shape([letter]))).size == alphabet.size
 }
 
 test "an owner that can't be seen is blank" {
