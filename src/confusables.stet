@@ -154,15 +154,17 @@ pub spec fn Table.links_names(self, a: [Char], b: [Char]) -> Bool {
 
 pub fn Table.shape(self, name: [Char]) -> Shape { roots_of(@roots, @spelled_out(name)) }
 
-// For each position in a name, from its start to its end, the same position in its shape.
-pub fn Table.shape_offsets(self, name: [Char]) -> List<Size> {
-  var offsets: List<Size> = [0]
+// For each offset in a name's shape, from its start to its end, the same position in the name.
+// That's none inside a letter that was spelled out.
+pub fn Table.positions(self, name: [Char]) -> List<Size?> {
+  var positions: List<Size?> = [0]
+  positions.reserve(name.size + 1)
   for at, letter in name {
-    width = if @sequence_row(letter) is some(link) { link.lookalike().size } else { 1 }
-    offsets.push(offsets[at] + width)
+    if @sequence_row(letter) is some(link) { positions.grow_by(link.lookalike().size - 1, none) }
+    positions.push(at + 1)
   }
 
-  offsets
+  positions
 }
 
 pub proof fn only_linked_names_share_a_shape(confusables: Table, a: [Char], b: [Char]) {

@@ -5,11 +5,7 @@ import ./letters { is_mark, is_unfit, is_visible }
 
 pub fn code_point(letter: Char) -> Text { "U+{Int(letter).hex(4).upper_ascii()}" }
 
-// A name can't show a space or a bracket either, since brackets mark its letters.
-pub fn letter(character: Char) -> Text {
-  is_plain = character == '.' or not (is_unfit(character) or is_like_a_mark(character))
-  if is_plain { "{character}" } else { "<{code_point(character)}>" }
-}
+pub fn letter(character: Char) -> Text { name([character]) }
 
 // What could be taken for the quotes around an owner, or for the start of an escape.
 const delimiters: List<Char> = [
@@ -32,8 +28,12 @@ fn is_like_a_mark(character: Char) -> Bool {
 pub fn identified(characters: [Char]) -> Text {
   // An accent with no letter before it needs a dotted circle to sit on.
   base = if is_mark(characters[0]) { "◌" } else { "" }
-  codes = characters.map(character => code_point(character) + script_suffix(character))
-  "{base}{name(characters)} ({codes.join(", ")})"
+  var text = "{base}{name(characters)} ("
+  for at, character in characters {
+    text.add("{if at > 0 { ", " } else { "" }}{code_point(character)}{script_suffix(character)}")
+  }
+
+  text + ")"
 }
 
 fn script_suffix(character: Char) -> Text {
@@ -43,7 +43,16 @@ fn script_suffix(character: Char) -> Text {
   " {words.join(" ")}"
 }
 
-pub fn name(characters: [Char]) -> Text { characters.map(letter).join("") }
+// A name can't show a space or a bracket either, since brackets mark its letters.
+pub fn name(characters: [Char]) -> Text {
+  var text = ""
+  for character in characters {
+    is_plain = character == '.' or not (is_unfit(character) or is_like_a_mark(character))
+    if is_plain { text.push_char(character) } else { text.add("<{code_point(character)}>") }
+  }
+
+  text
+}
 
 pub fn written_name(text: Str) -> Text { name(text.char_list()) }
 

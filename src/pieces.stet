@@ -10,17 +10,13 @@ pub fn CutName.piece(self, index: Size) -> [Char] { @letters[@cuts[index]..@cuts
 
 // Cuts the names wherever the parts before the cut are linked in all of them.
 pub fn cut(names: [[Char]], confusables: Table) -> List<CutName> {
-  offsets = names.map(name => confusables.shape_offsets(name))
-  shared = offsets[0].filter(offset => offsets.all(own => own.get(position(own, offset)) == offset))
+  positions = names.map(name => confusables.positions(name))
+  offsets = List.filled_by(positions[0].size, offset => offset)
+  shared = offsets.filter(offset => positions.all(own => own[offset] is not none))
   List.filled_by(names.size, index => CutName {
     letters: names[index],
-    cuts: shared.map(offset => position(offsets[index], offset)),
+    cuts: shared.map(offset => positions[index][offset] else panic("every name has this offset")),
   })
-}
-
-// Where `offset` is in a rising list, or where it would go.
-fn position(offsets: [Size], offset: Size) -> Size {
-  offsets.partition_point(each => each < offset)
 }
 
 // For each piece of names that were cut together, whether any two of them differ there.

@@ -133,8 +133,9 @@ fn comparison(entry: Entry, other: Entry, confusables: Table) -> Text {
 // Shows how the piece that's at `start` in its name turns into `goal`.
 fn difference(start: Size, piece: [Char], goal: [Char], confusables: Table) -> Text {
   if (piece, goal) is ([from], [to]) and confusables.links_letters(from, to) {
-    lines = confusables.letter_chain(from, to).map(step => "        {step_text(step)}\n")
-    return "      letter {start + 1} is {display.identified(piece)}\n{lines.join("")}"
+    var text = "      letter {start + 1} is {display.identified(piece)}\n"
+    for step in confusables.letter_chain(from, to) { text.add("        {step_text(step)}\n") }
+    return text
   }
 
   subject = if piece.size == 1 {
@@ -154,11 +155,13 @@ fn difference(start: Size, piece: [Char], goal: [Char], confusables: Table) -> T
 fn step_text(step: Step) -> Text {
   link = step.link
   text = "like {display.identified(step.to)}, by table line {link.line}"
-  if link.left.map(small) == link.left and link.right.map(small) == link.right { return text }
+  if not has_capital(link.left) and not has_capital(link.right) { return text }
 
   // The likeness may only show in capitals, as with I and l.
   "{text}, which pairs {display.name(link.left)} with {display.name(link.right)}"
 }
+
+fn has_capital(cell: [Char]) -> Bool { cell.any(letter => small(letter) != letter) }
 
 // Any number of names may be compared with one row, so a huge one could bury the report.
 fn is_too_long_to_repeat(entry: Entry) -> Bool {
