@@ -1,4 +1,7 @@
-// The reviewer's table of confusable letters, merged into sets by union-find.
+// The reviewer's table of confusable letters, merged into sets by union-find. A set may also have a
+// sequence of letters that passes for it.
+part proofs/confusables
+
 import graph
 import ./letters { is_unfit, small }
 
@@ -42,6 +45,20 @@ pub type Table {
       (root(@roots, a) == root(@roots, b)) == are_linked(@links, Int(a), Int(b))
     }
   }
+
+  // Each row's sequence matches the one that's kept for its letter, and needs no spelling out.
+  claim every link in @links {
+    if link.has_sequence() { is_settled(link, @roots, @sequences) }
+  }
+  claim every key, link in @sequences {
+    @links.has(link) and link.has_sequence() and root(@roots, link.letter()) == key
+  }
+
+spec fn is_settled(link: Link, roots: [Size], sequences: Map<Size, Link>) -> Bool {
+  sequences.get(root(roots, link.letter())) is some(first)
+    and roots_of(roots, first.lookalike()) == roots_of(roots, link.lookalike())
+    and every letter in link.lookalike() { not sequences.has(root(roots, letter)) }
+}
 
 // Whether some chain of single-letter rows leads from one code point to the other. Such a chain
 // either does without the last row, or crosses it once, in one direction or the other.
@@ -104,6 +121,14 @@ pub fn Table.new(take links: List<Link>) -> Table {
 }
 
 fn sequences_by_root(links: [Link], roots: [Size]) -> Map<Size, Link> {
+  claim every link in links {
+    if link.has_sequence() { result.has(root(roots, link.letter())) }
+  }
+
+  claim every key, link in result {
+    links.has(link) and link.has_sequence() and root(roots, link.letter()) == key
+  }
+
   var sequences = Map<Size, Link>()
   for link in links {
     if link.has_sequence() {
@@ -134,9 +159,13 @@ fn Table.sequence_row(self, letter: Char) -> read Link? { @sequences.get(root(@r
 
 // Puts its sequence in place of each letter that has one.
 fn Table.spelled_out(self, name: [Char]) -> List<Char> {
+  claim result == @spelling(name)
+
   var letters = List<Char>()
   letters.reserve(name.size)
-  for letter in name {
+  for at, letter in name {
+    invariant letters == @spelling(name[..at])
+
     if @sequence_row(letter) is some(link) {
       letters.append(link.lookalike())
     } else {
@@ -147,12 +176,22 @@ fn Table.spelled_out(self, name: [Char]) -> List<Char> {
   letters
 }
 
-// Whether the table links each letter of one name to that letter of the other.
-pub spec fn Table.links_names(self, a: [Char], b: [Char]) -> Bool {
-  a.size == b.size and every at in 0..a.size { are_linked(@links, Int(a[at]), Int(b[at])) }
+// What `spelled_out` and `shape` return, for a name of any length.
+spec fn Table.spelling(self, name: [Char]) -> [Char] {
+  last = name.last() else return []
+  @spelling(name[..name.size - 1])
+    + if @sequence_row(last) is some(link) { link.lookalike() } else { [last] }
 }
 
-pub fn Table.shape(self, name: [Char]) -> Shape { roots_of(@roots, @spelled_out(name)) }
+pub spec fn Table.shape_of(self, name: [Char]) -> [Size] {
+  @spelling(name).map(letter => root(@roots, letter))
+}
+
+pub fn Table.shape(self, name: [Char]) -> Shape {
+  claim result == @shape_of(name)
+
+  roots_of(@roots, @spelled_out(name))
+}
 
 // For each offset in a name's shape, from its start to its end, the same position in the name.
 // That's none inside a letter that was spelled out.
@@ -167,29 +206,22 @@ pub fn Table.positions(self, name: [Char]) -> List<Size?> {
   positions
 }
 
+spec data Chain { steps: List<Step> }
+
+// Whether the table's rows can turn one name into the other, used anywhere and any number of times.
+pub spec fn Table.links_names(self, a: [Char], b: [Char]) -> Bool {
+  any chain: Chain { @is_chain(a, b, chain.steps) }
+}
+
 pub proof fn only_linked_names_share_a_shape(confusables: Table, a: [Char], b: [Char]) {
-  claim (confusables.shape(a) == confusables.shape(b)) == confusables.links_names(a, b)
+  claim (confusables.shape_of(a) == confusables.shape_of(b)) == confusables.links_names(a, b)
+
+  shapes_follow_links(confusables, a, b)
 }
 
-// If no row leads out of a set of letters, then none of them is linked to a letter outside it.
-proof fn links_stay_inside(links: [Link], inside: [Int], a: Int, b: Int) {
-  require every link in links {
-    inside.has(Int(small(link.left[0]))) == inside.has(Int(small(link.right[0])))
-  }
-
-  claim if are_linked(links, a, b) { inside.has(a) == inside.has(b) }
-
-  last = links.last() else return
-  rest = links[..links.size - 1]
-  links_stay_inside(rest, inside, a, b)
-  links_stay_inside(rest, inside, a, Int(small(last.left[0])))
-  links_stay_inside(rest, inside, a, Int(small(last.right[0])))
-  links_stay_inside(rest, inside, Int(small(last.left[0])), b)
-  links_stay_inside(rest, inside, Int(small(last.right[0])), b)
-}
-
-// This doesn't take `are_linked` on trust. Names stay apart if one has a letter from a set that no
-// row leads out of, where the other has a letter from outside it.
+// This doesn't take `links_names` on trust. Names stay apart if one has a letter from a set that no
+// row leads out of, where the other has a letter from outside it. A sequence there or earlier could
+// bring other letters to that place.
 pub proof fn unlinked_names_stay_apart(
   confusables: Table,
   a: [Char],
@@ -198,36 +230,37 @@ pub proof fn unlinked_names_stay_apart(
   inside: [Int],
 ) {
   require every link in confusables.links {
-    inside.has(Int(small(link.left[0]))) == inside.has(Int(small(link.right[0])))
+    link.has_sequence()
+      or inside.has(Int(small(link.left[0]))) == inside.has(Int(small(link.right[0])))
   }
 
   require at < a.size and at < b.size and inside.has(Int(a[at])) and not inside.has(Int(b[at]))
-  claim confusables.shape(a) != confusables.shape(b)
+  require every letter in a[..at + 1] + b[..at + 1] { confusables.sequence_row(letter) is none }
+  claim confusables.shape_of(a) != confusables.shape_of(b)
 
   links_stay_inside(confusables.links, inside, Int(a[at]), Int(b[at]))
+  letter_keeps_its_place(confusables, a, at)
+  letter_keeps_its_place(confusables, b, at)
 }
 
 // One use of a row, which puts the small letters of one of its cells in place of the other's.
 pub data Step { link: Link, from: List<Char>, to: List<Char> }
 
+spec fn Table.allows(self, step: Step) -> Bool {
+  (left, right) = (step.link.left.map(small), step.link.right.map(small))
+  @links.has(step.link)
+    and ((step.from == left and step.to == right) or (step.from == right and step.to == left))
+}
+
 // Whether `steps` can turn one name into the other, using only rows of this table. Each step may
 // be used anywhere in the name.
 pub spec fn Table.is_chain(self, from: [Char], to: [Char], steps: [Step]) -> Bool {
   step = steps.last() else return from == to
-  cells = (step.link.left.map(small), step.link.right.map(small))
-  @links.has(step.link)
-    and (cells == (step.from, step.to) or cells == (step.to, step.from))
-    and any at in 0..=to.size - step.to.size {
-      end = at + step.to.size
-      to[at..end] == step.to
-        and @is_chain(from, to[..at] + step.from + to[end..], steps[..steps.size - 1])
-    }
-}
-
-// Names that a chain links have the same shape, however long the chain is.
-pub proof fn chain_keeps_shape(confusables: Table, from: [Char], to: [Char], steps: [Step]) {
-  require confusables.is_chain(from, to, steps)
-  claim confusables.shape(from) == confusables.shape(to)
+  @allows(step) and any at in 0..=to.size - step.to.size {
+    end = at + step.to.size
+    to[at..end] == step.to
+      and @is_chain(from, to[..at] + step.from + to[end..], steps[..steps.size - 1])
+  }
 }
 
 // Whether single-letter rows link these small letters.
@@ -239,27 +272,35 @@ pub fn Table.chain(self, from: [Char], to: [Char]) -> List<Step> {
   require @shape(from) == @shape(to)
   claim @is_chain(from, to, result)
 
-  var steps = List<Step>()
-  for letter in from { steps.append(@spelling_chain(letter)) }
-
-  goals = @spelled_out(to)
-  for at, letter in @spelled_out(from) { steps.append(@letter_chain(letter, goals[at])) }
-  for letter in to { steps.append(@joining_chain(letter)) }
-  steps
+  (letters, goals) = (@spelled_out(from), @spelled_out(to))
+  spelling = from.map(letter => @to_sequence(letter))
+  changing = List.filled_by(letters.size, at => @letter_chain(letters[at], goals[at]))
+  joining = to.map(letter => @from_sequence(letter))
+  proof stages_make_a_chain(self, from, to, spelling, changing, joining)
+  spelling.flatten() + changing.flatten() + joining.flatten()
 }
 
 // Leads from a letter to its sequence, if it has one. That may be in another letter's row.
-fn Table.spelling_chain(self, letter: Char) -> List<Step> {
+fn Table.to_sequence(self, letter: Char) -> List<Step> {
+  claim @is_chain([letter], @spelling([letter]), result)
+
   link = @sequence_row(letter) else return []
-  @letter_chain(letter, link.letter())
-    + [Step { link, from: [link.letter()], to: link.lookalike() }]
+  steps = @letter_chain(letter, link.letter())
+  step = Step { link, from: [link.letter()], to: link.lookalike() }
+  proof step_is_a_chain(self, step)
+  proof chains_follow(self, [letter], step.from, step.to, steps, [step])
+  steps + [step]
 }
 
-// Leads back from that sequence to the letter.
-fn Table.joining_chain(self, letter: Char) -> List<Step> {
+fn Table.from_sequence(self, letter: Char) -> List<Step> {
+  claim @is_chain(@spelling([letter]), [letter], result)
+
   link = @sequence_row(letter) else return []
-  [Step { link, from: link.lookalike(), to: [link.letter()] }]
-    + @letter_chain(link.letter(), letter)
+  step = Step { link, from: link.lookalike(), to: [link.letter()] }
+  steps = @letter_chain(link.letter(), letter)
+  proof step_is_a_chain(self, step)
+  proof chains_follow(self, step.from, step.to, [letter], [step], steps)
+  [step] + steps
 }
 
 // Returns a shortest chain of single-letter rows between two small letters.
@@ -282,7 +323,10 @@ pub fn Table.letter_chain(self, from: Char, to: Char) -> List<Step> {
     }
 
     letter = if left == reached { right } else { left }
-    steps.push(Step { link, from: [reached], to: [letter] })
+    step = Step { link, from: [reached], to: [letter] }
+    proof step_is_a_chain(self, step)
+    proof chains_follow(self, [from], step.from, step.to, steps, [step])
+    steps.push(step)
     reached = letter
   }
 
@@ -299,5 +343,8 @@ pub proof fn linked_names_share_a_shape(
 ) {
   require a.size == b.size and chains.size == a.size
   require every at in 0..a.size { confusables.is_chain([a[at]], [b[at]], chains[at]) }
-  claim confusables.shape(a) == confusables.shape(b)
+  claim confusables.shape_of(a) == confusables.shape_of(b)
+
+  letter_chains_join(confusables, a, b, chains)
+  chain_keeps_shape(confusables, a, b, end_to_end(chains))
 }

@@ -65,14 +65,33 @@ fn find_second_owner(entries: [Entry]) -> Size? {
   entries.find_where(entry => entry.owner != first.owner)
 }
 
+fn group_by_own_shape(entries: [Entry], confusables: Table) -> Map<Shape, List<Entry>> {
+  claim every entry in entries {
+    result.get(confusables.shape_of(entry.name.letters)) is some(members) and members.has(entry)
+  }
+
+  claim every shape, members in result {
+    members.size > 0 and every member in members {
+      entries.has(member) and confusables.shape_of(member.name.letters) == shape
+    }
+  }
+
+  var by_shape = Map<Shape, List<Entry>>()
+  for entry in entries {
+    by_shape.get_or_insert(confusables.shape(entry.name.letters), []).push(entry)
+  }
+
+  by_shape
+}
+
 spec fn is_read_as(entry: Entry, shape: Shape, confusables: Table) -> Bool {
-  entry.name.second_reading is some(reading) and confusables.shape(reading) == shape
+  entry.name.second_reading is some(reading) and confusables.shape_of(reading) == shape
 }
 
 fn group_by_second_shape(entries: [Entry], confusables: Table) -> Map<Shape, List<Entry>> {
   claim every entry in entries {
     if entry.name.second_reading is some(reading) {
-      result.get(confusables.shape(reading)) is some(namesakes) and namesakes.has(entry)
+      result.get(confusables.shape_of(reading)) is some(namesakes) and namesakes.has(entry)
     }
   }
 
@@ -101,13 +120,13 @@ pub fn group_by_shape(entries: [Entry], confusables: Table) -> List<Group> {
   // A group has all the names of its shape, and no others.
   claim every group in result {
     every entry in entries {
-      if confusables.shape(entry.name.letters) == group.shape { group.members.has(entry) }
+      if confusables.shape_of(entry.name.letters) == group.shape { group.members.has(entry) }
     }
   }
 
   claim every group in result {
     every member in group.members {
-      entries.has(member) and confusables.shape(member.name.letters) == group.shape
+      entries.has(member) and confusables.shape_of(member.name.letters) == group.shape
     }
   }
 
@@ -133,7 +152,7 @@ pub fn group_by_shape(entries: [Entry], confusables: Table) -> List<Group> {
     }
   }
 
-  by_shape = entries.group_by(entry => confusables.shape(entry.name.letters))
+  by_shape = group_by_own_shape(entries, confusables)
   by_second_shape = group_by_second_shape(entries, confusables)
   var groups =
     by_shape.map((shape, members) => Group(shape, members, by_second_shape.get(shape) else []))
@@ -204,7 +223,7 @@ pub proof fn verdicts_follow_the_table(
 
   // Having the group's shape is the same as being linked to the application.
   prove every name: List<Char> {
-    (confusables.shape(name) == group.shape)
+    (confusables.shape_of(name) == group.shape)
       == confusables.links_names(name, application.name.letters)
   } by {
     // This is where the table's rows come in.

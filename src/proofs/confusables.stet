@@ -1,0 +1,414 @@
+// Why names have one shape exactly when a chain of rows leads from one to the other.
+part of confusables
+
+// If no row leads out of a set of letters, then none of them is linked to a letter outside it.
+proof fn links_stay_inside(links: [Link], inside: [Int], a: Int, b: Int) {
+  require every link in links {
+    link.has_sequence()
+      or inside.has(Int(small(link.left[0]))) == inside.has(Int(small(link.right[0])))
+  }
+
+  claim if are_linked(links, a, b) { inside.has(a) == inside.has(b) }
+
+  last = links.last() else return
+  rest = links[..links.size - 1]
+  links_stay_inside(rest, inside, a, b)
+  links_stay_inside(rest, inside, a, Int(small(last.left[0])))
+  links_stay_inside(rest, inside, a, Int(small(last.right[0])))
+  links_stay_inside(rest, inside, Int(small(last.left[0])), b)
+  links_stay_inside(rest, inside, Int(small(last.right[0])), b)
+}
+
+proof fn spellings_join(t: Table, a: [Char], b: [Char]) {
+  claim t.spelling(a + b) == t.spelling(a) + t.spelling(b)
+
+  if b.is_empty() { return }
+  spellings_join(t, a, b[..b.size - 1])
+  prove (a + b)[..a.size + b.size - 1] == a + b[..b.size - 1]
+}
+
+pub proof fn shapes_join(t: Table, a: [Char], b: [Char]) {
+  claim t.shape_of(a + b) == t.shape_of(a) + t.shape_of(b)
+
+  spellings_join(t, a, b)
+}
+
+proof fn plain_letters_stay(t: Table, name: [Char]) {
+  require every letter in name { t.sequence_row(letter) is none }
+  claim t.spelling(name) == name
+
+  if not name.is_empty() { plain_letters_stay(t, name[..name.size - 1]) }
+}
+
+proof fn letter_keeps_its_place(t: Table, name: [Char], at: Size) {
+  require at < name.size and every letter in name[..at + 1] { t.sequence_row(letter) is none }
+  claim t.shape_of(name).get(at) == root(t.roots, name[at])
+
+  plain_letters_stay(t, name[..at + 1])
+  spellings_join(t, name[..at + 1], name[at + 1..])
+  prove name == name[..at + 1] + name[at + 1..]
+}
+
+// No use of a row changes a name's shape.
+
+proof fn step_keeps_shape(t: Table, step: Step) {
+  require t.allows(step)
+  claim t.shape_of(step.from) == t.shape_of(step.to)
+
+  link = step.link
+  prove (step.from == [link.letter()] and step.to == link.lookalike())
+    or (step.to == [link.letter()] and step.from == link.lookalike())
+  if link.has_sequence() {
+    prove is_settled(link, t.roots, t.sequences)
+    plain_letters_stay(t, link.lookalike())
+    prove t.shape_of([link.letter()]) == t.shape_of(link.lookalike())
+  } else {
+    prove link.lookalike() == [small(link.right[0])]
+    prove t.shape_of([link.letter()]) == t.shape_of([small(link.right[0])])
+  }
+}
+
+// Names that a chain links have the same shape, however long the chain is.
+pub proof fn chain_keeps_shape(t: Table, from: [Char], to: [Char], steps: [Step]) {
+  require t.is_chain(from, to, steps)
+  claim t.shape_of(from) == t.shape_of(to)
+  decreases steps.size
+
+  step = steps.last() else return
+  (before, after) = around_last_step(t, from, to, steps)
+  chain_keeps_shape(t, from, before + step.from + after, steps[..steps.size - 1])
+  step_keeps_shape(t, step)
+  shapes_join(t, before, step.from)
+  shapes_join(t, before + step.from, after)
+  shapes_join(t, before, step.to)
+  shapes_join(t, before + step.to, after)
+}
+
+// The letters on each side of the place where a chain's last step is used.
+spec fn around_last_step(t: Table, from: [Char], to: [Char], steps: [Step]) -> ([Char], [Char]) {
+  opaque
+
+  claim if t.is_chain(from, to, steps) and steps.last() is some(last) {
+    to == result.0 + last.to + result.1
+      and t.is_chain(from, result.0 + last.from + result.1, steps[..steps.size - 1])
+  }
+
+  step = steps.last() else return (to, to)
+  start = range_list(0, to.size - step.to.size + 1)
+      .find_where(at => fits_at(t, from, to, steps, at))
+    else return (to, to)
+  (to[..start], to[start + step.to.size..])
+}
+
+spec fn fits_at(t: Table, from: [Char], to: [Char], steps: [Step], at: Int) -> Bool {
+  step = steps.last() else return false
+  end = at + step.to.size
+  0 <= at
+    and end <= to.size
+    and to[at..end] == step.to
+    and t.is_chain(from, to[..at] + step.from + to[end..], steps[..steps.size - 1])
+}
+
+// Chains can be put end to end, and side by side.
+
+proof fn chain_grows(
+  t: Table,
+  from: [Char],
+  steps: [Step],
+  before: [Char],
+  step: Step,
+  after: [Char],
+) {
+  require t.is_chain(from, before + step.from + after, steps) and t.allows(step)
+  claim t.is_chain(from, before + step.to + after, steps + [step])
+
+  to = before + step.to + after
+  end = before.size + step.to.size
+  prove to[..before.size] == before and to[before.size..end] == step.to and to[end..] == after
+  prove (steps + [step])[..steps.size] == steps
+}
+
+proof fn step_is_a_chain(t: Table, step: Step) {
+  require t.allows(step)
+  claim t.is_chain(step.from, step.to, [step])
+
+  chain_grows(t, step.from, [], [], step, [])
+}
+
+proof fn chain_continues(
+  t: Table,
+  start: [Char],
+  first: [Step],
+  before: [Char],
+  from: [Char],
+  to: [Char],
+  after: [Char],
+  second: [Step],
+) {
+  require t.is_chain(start, before + from + after, first) and t.is_chain(from, to, second)
+  claim t.is_chain(start, before + to + after, first + second)
+  decreases second.size
+
+  step = second.last() else return
+  rest = second[..second.size - 1]
+  (left, right) = around_last_step(t, from, to, second)
+  chain_continues(t, start, first, before, from, left + step.from + right, after, rest)
+  prove before + (left + step.from + right) + after == (before + left) + step.from + (right + after)
+  chain_grows(t, start, first + rest, before + left, step, right + after)
+  prove before + to + after == (before + left) + step.to + (right + after)
+  prove first + second == first + rest + [step]
+}
+
+proof fn chains_follow(t: Table, a: [Char], b: [Char], c: [Char], first: [Step], second: [Step]) {
+  require t.is_chain(a, b, first) and t.is_chain(b, c, second)
+  claim t.is_chain(a, c, first + second)
+
+  chain_continues(t, a, first, [], b, c, [], second)
+}
+
+proof fn chains_join(
+  t: Table,
+  a: [Char],
+  b: [Char],
+  first: [Step],
+  c: [Char],
+  d: [Char],
+  second: [Step],
+) {
+  require t.is_chain(a, b, first) and t.is_chain(c, d, second)
+  claim t.is_chain(a + c, b + d, first + second)
+
+  chain_continues(t, a + c, [], [], a, b, c, first)
+  chain_continues(t, a + c, first, b, c, d, [], second)
+}
+
+spec fn end_to_end(chains: [List<Step>]) -> [Step] { chains.flat_map(chain => chain) }
+
+proof fn letter_chains_join(t: Table, a: [Char], b: [Char], chains: [List<Step>]) {
+  require a.size == b.size and chains.size == a.size
+  require every at in 0..a.size { t.is_chain([a[at]], [b[at]], chains[at]) }
+  claim t.is_chain(a, b, end_to_end(chains))
+
+  if a.is_empty() { return }
+  last = a.size - 1
+  letter_chains_join(t, a[..last], b[..last], chains[..last])
+  chains_join(
+    t,
+    a[..last],
+    b[..last],
+    end_to_end(chains[..last]),
+    [a[last]],
+    [b[last]],
+    chains[last],
+  )
+  prove a == a[..last] + [a[last]] and b == b[..last] + [b[last]]
+  prove end_to_end(chains) == end_to_end(chains[..last]) + chains[last]
+}
+
+proof fn spelling_chains_join(t: Table, name: [Char], chains: [List<Step>]) {
+  require chains.size == name.size
+  require every at, letter in name { t.is_chain([letter], t.spelling([letter]), chains[at]) }
+  claim t.is_chain(name, t.spelling(name), end_to_end(chains))
+
+  letter = name.last() else return
+  (rest, earlier) = (name[..name.size - 1], chains[..name.size - 1])
+  spelling_chains_join(t, rest, earlier)
+  chains_join(
+    t,
+    rest,
+    t.spelling(rest),
+    end_to_end(earlier),
+    [letter],
+    t.spelling([letter]),
+    chains[rest.size],
+  )
+  prove name == rest + [letter]
+  spellings_join(t, rest, [letter])
+  prove end_to_end(chains) == end_to_end(earlier) + chains[rest.size]
+}
+
+proof fn joining_chains_join(t: Table, name: [Char], chains: [List<Step>]) {
+  require chains.size == name.size
+  require every at, letter in name { t.is_chain(t.spelling([letter]), [letter], chains[at]) }
+  claim t.is_chain(t.spelling(name), name, end_to_end(chains))
+
+  letter = name.last() else return
+  (rest, earlier) = (name[..name.size - 1], chains[..name.size - 1])
+  joining_chains_join(t, rest, earlier)
+  chains_join(
+    t,
+    t.spelling(rest),
+    rest,
+    end_to_end(earlier),
+    t.spelling([letter]),
+    [letter],
+    chains[rest.size],
+  )
+  prove name == rest + [letter]
+  spellings_join(t, rest, [letter])
+  prove end_to_end(chains) == end_to_end(earlier) + chains[rest.size]
+}
+
+proof fn stages_make_a_chain(
+  t: Table,
+  from: [Char],
+  to: [Char],
+  spelling: [List<Step>],
+  changing: [List<Step>],
+  joining: [List<Step>],
+) {
+  spec letters = t.spelling(from)
+  spec goals = t.spelling(to)
+
+  require spelling.size == from.size and joining.size == to.size
+  require changing.size == letters.size and changing.size == goals.size
+  require every at, letter in from { t.is_chain([letter], t.spelling([letter]), spelling[at]) }
+  require every at, letter in letters { t.is_chain([letter], [goals[at]], changing[at]) }
+  require every at, letter in to { t.is_chain(t.spelling([letter]), [letter], joining[at]) }
+
+  claim t.is_chain(from, to, end_to_end(spelling) + end_to_end(changing) + end_to_end(joining))
+
+  spelling_chains_join(t, from, spelling)
+  letter_chains_join(t, letters, goals, changing)
+  joining_chains_join(t, to, joining)
+  chains_follow(t, from, letters, goals, end_to_end(spelling), end_to_end(changing))
+  chains_follow(
+    t,
+    from,
+    goals,
+    to,
+    end_to_end(spelling) + end_to_end(changing),
+    end_to_end(joining),
+  )
+}
+
+// Names with one shape have a chain. `Table.chain` can't show that, since it might not return.
+
+proof fn chain_links(t: Table, a: [Char], b: [Char], chain: Chain) {
+  require t.is_chain(a, b, chain.steps)
+  claim t.links_names(a, b)
+}
+
+proof fn links_follow(t: Table, a: [Char], b: [Char], c: [Char]) {
+  claim if t.links_names(a, b) and t.links_names(b, c) { t.links_names(a, c) }
+
+  prove every first: Chain {
+    every second: Chain {
+      if t.is_chain(a, b, first.steps) and t.is_chain(b, c, second.steps) { t.links_names(a, c) }
+    }
+  } by {
+    chains_follow(t, a, b, c, first.steps, second.steps)
+    chain_links(t, a, c, Chain { steps: first.steps + second.steps })
+  }
+}
+
+proof fn links_join(t: Table, a: [Char], b: [Char], c: [Char], d: [Char]) {
+  require t.links_names(a, b) and t.links_names(c, d)
+  claim t.links_names(a + c, b + d)
+
+  prove every first: Chain {
+    every second: Chain {
+      if t.is_chain(a, b, first.steps) and t.is_chain(c, d, second.steps) {
+        t.links_names(a + c, b + d)
+      }
+    }
+  } by {
+    chains_join(t, a, b, first.steps, c, d, second.steps)
+    chain_links(t, a + c, b + d, Chain { steps: first.steps + second.steps })
+  }
+}
+
+proof fn row_links_its_cells(t: Table, link: Link) {
+  require t.links.has(link)
+  claim t.links_names([link.letter()], link.lookalike())
+  claim t.links_names(link.lookalike(), [link.letter()])
+
+  there = Step { link, from: [link.letter()], to: link.lookalike() }
+  back = Step { link, from: there.to, to: there.from }
+  step_is_a_chain(t, there)
+  step_is_a_chain(t, back)
+  chain_links(t, there.from, there.to, Chain { steps: [there] })
+  chain_links(t, back.from, back.to, Chain { steps: [back] })
+}
+
+proof fn rows_link_letters(t: Table, rows: [Link], a: Char, b: Char) {
+  require every row in rows { t.links.has(row) }
+  claim if are_linked(rows, Int(a), Int(b)) { t.links_names([a], [b]) }
+
+  chain_links(t, [a], [a], Chain { steps: [] })
+  last = rows.last() else return
+  rest = rows[..rows.size - 1]
+  rows_link_letters(t, rest, a, b)
+  if last.has_sequence() { return }
+
+  (left, right) = (small(last.left[0]), small(last.right[0]))
+  row_links_its_cells(t, last)
+  prove last.lookalike() == [right]
+  rows_link_letters(t, rest, a, left)
+  rows_link_letters(t, rest, right, b)
+  links_follow(t, [a], [left], [right])
+  links_follow(t, [a], [right], [b])
+  rows_link_letters(t, rest, a, right)
+  rows_link_letters(t, rest, left, b)
+  links_follow(t, [a], [right], [left])
+  links_follow(t, [a], [left], [b])
+}
+
+proof fn roots_link_names(t: Table, a: [Char], b: [Char]) {
+  require a.size == b.size and every at in 0..a.size { t.links_letters(a[at], b[at]) }
+  claim t.links_names(a, b)
+
+  chain_links(t, a, a, Chain { steps: [] })
+  if a.is_empty() { return }
+  last = a.size - 1
+  roots_link_names(t, a[..last], b[..last])
+  rows_link_letters(t, t.links, a[last], b[last])
+  links_join(t, a[..last], b[..last], [a[last]], [b[last]])
+  prove a == a[..last] + [a[last]] and b == b[..last] + [b[last]]
+}
+
+proof fn letter_links_its_spelling(t: Table, letter: Char) {
+  claim t.links_names([letter], t.spelling([letter]))
+    and t.links_names(t.spelling([letter]), [letter])
+
+  chain_links(t, [letter], [letter], Chain { steps: [] })
+  link = t.sequence_row(letter) else return
+  prove t.spelling([letter]) == link.lookalike()
+  row_links_its_cells(t, link)
+  rows_link_letters(t, t.links, letter, link.letter())
+  rows_link_letters(t, t.links, link.letter(), letter)
+  links_follow(t, [letter], [link.letter()], link.lookalike())
+  links_follow(t, link.lookalike(), [link.letter()], [letter])
+}
+
+proof fn name_links_its_spelling(t: Table, name: [Char]) {
+  claim t.links_names(name, t.spelling(name)) and t.links_names(t.spelling(name), name)
+
+  chain_links(t, name, name, Chain { steps: [] })
+  letter = name.last() else return
+  rest = name[..name.size - 1]
+  name_links_its_spelling(t, rest)
+  letter_links_its_spelling(t, letter)
+  links_join(t, rest, t.spelling(rest), [letter], t.spelling([letter]))
+  links_join(t, t.spelling(rest), rest, t.spelling([letter]), [letter])
+  prove name == rest + [letter]
+  spellings_join(t, rest, [letter])
+}
+
+proof fn shapes_follow_links(t: Table, a: [Char], b: [Char]) {
+  claim (t.shape_of(a) == t.shape_of(b)) == t.links_names(a, b)
+
+  prove every chain: Chain {
+    if t.is_chain(a, b, chain.steps) { t.shape_of(a) == t.shape_of(b) }
+  } by {
+    chain_keeps_shape(t, a, b, chain.steps)
+  }
+
+  if t.shape_of(a) != t.shape_of(b) { return }
+  name_links_its_spelling(t, a)
+  name_links_its_spelling(t, b)
+  prove every at in 0..t.spelling(a).size { t.shape_of(a)[at] == t.shape_of(b)[at] }
+  roots_link_names(t, t.spelling(a), t.spelling(b))
+  links_follow(t, a, t.spelling(a), t.spelling(b))
+  links_follow(t, a, t.spelling(b), b)
+}
