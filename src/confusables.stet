@@ -193,12 +193,40 @@ pub fn Table.shape(self, name: [Char]) -> Shape {
   roots_of(@roots, @spelled_out(name))
 }
 
+pub spec fn Table.offset_of(self, name: [Char], at: Int) -> Int {
+  claim result >= 0
+
+  if 0 <= at <= name.size { @shape_of(name[..at]).size } else { 0 }
+}
+
+pub spec fn Table.are_positions(self, name: [Char], positions: [Size?]) -> Bool {
+  positions.size == @shape_of(name).size + 1
+    and every at in 0..=name.size {
+      @offset_of(name, at) < positions.size and positions[@offset_of(name, at)] == at
+    }
+    and every offset, position in positions {
+      if position is some(at) { at <= name.size and @offset_of(name, at) == offset }
+    }
+}
+
 // For each offset in a name's shape, from its start to its end, the same position in the name.
 // That's none inside a letter that was spelled out.
 pub fn Table.positions(self, name: [Char]) -> List<Size?> {
+  claim @are_positions(name, result)
+
   var positions: List<Size?> = [0]
   positions.reserve(name.size + 1)
   for at, letter in name {
+    invariant positions.size == @offset_of(name, at) + 1
+    invariant every done in 0..=at {
+      @offset_of(name, done) < positions.size and positions[@offset_of(name, done)] == done
+    }
+
+    invariant every offset, position in positions {
+      if position is some(done) { done <= at and @offset_of(name, done) == offset }
+    }
+
+    proof offset_grows(self, name, at)
     if @sequence_row(letter) is some(link) { positions.grow_by(link.lookalike().size - 1, none) }
     positions.push(at + 1)
   }

@@ -27,7 +27,7 @@ proof fn spellings_join(t: Table, a: [Char], b: [Char]) {
   prove (a + b)[..a.size + b.size - 1] == a + b[..b.size - 1]
 }
 
-pub proof fn shapes_join(t: Table, a: [Char], b: [Char]) {
+proof fn shapes_join(t: Table, a: [Char], b: [Char]) {
   claim t.shape_of(a + b) == t.shape_of(a) + t.shape_of(b)
 
   spellings_join(t, a, b)
@@ -411,4 +411,43 @@ proof fn shapes_follow_links(t: Table, a: [Char], b: [Char]) {
   roots_link_names(t, t.spelling(a), t.spelling(b))
   links_follow(t, a, t.spelling(a), t.spelling(b))
   links_follow(t, a, t.spelling(b), b)
+}
+
+// Where names that have one shape line up.
+
+proof fn offset_grows(t: Table, name: [Char], at: Int) {
+  require 0 <= at < name.size
+  claim t.offset_of(name, at + 1)
+    == t.offset_of(name, at)
+      + if t.sequence_row(name[at]) is some(link) { link.lookalike().size } else { 1 }
+
+  prove name[..at + 1][..at] == name[..at]
+}
+
+pub proof fn offsets_rise(t: Table, name: [Char], earlier: Int, later: Int) {
+  require 0 <= earlier <= later <= name.size
+  claim t.offset_of(name, earlier) <= t.offset_of(name, later)
+  decreases later
+
+  if earlier == later { return }
+  offsets_rise(t, name, earlier, later - 1)
+  offset_grows(t, name, later - 1)
+}
+
+pub proof fn beginnings_are_linked_at_one_offset(
+  t: Table,
+  a: [Char],
+  a_end: Int,
+  b: [Char],
+  b_end: Int,
+) {
+  require t.shape_of(a) == t.shape_of(b) and 0 <= a_end <= a.size and 0 <= b_end <= b.size
+  claim t.links_names(a[..a_end], b[..b_end]) == (t.offset_of(a, a_end) == t.offset_of(b, b_end))
+
+  shapes_join(t, a[..a_end], a[a_end..])
+  shapes_join(t, b[..b_end], b[b_end..])
+  prove a == a[..a_end] + a[a_end..] and b == b[..b_end] + b[b_end..]
+  prove t.shape_of(a[..a_end]) == t.shape_of(a)[..t.offset_of(a, a_end)]
+  prove t.shape_of(b[..b_end]) == t.shape_of(b)[..t.offset_of(b, b_end)]
+  shapes_follow_links(t, a[..a_end], b[..b_end])
 }
