@@ -47,17 +47,19 @@ pub type Table {
   }
 
   // Each row's sequence matches the one that's kept for its letter, and needs no spelling out.
-  claim every link in @links {
-    if link.has_sequence() { is_settled(link, @roots, @sequences) }
-  }
+  claim every link in @links { is_settled(link, @roots, @sequences) }
   claim every key, link in @sequences {
     @links.has(link) and link.has_sequence() and root(@roots, link.letter()) == key
   }
 
 spec fn is_settled(link: Link, roots: [Size], sequences: Map<Size, Link>) -> Bool {
+  if not link.has_sequence() { return true }
+
   sequences.get(root(roots, link.letter())) is some(first)
     and roots_of(roots, first.lookalike()) == roots_of(roots, link.lookalike())
-    and every letter in link.lookalike() { not sequences.has(root(roots, letter)) }
+    and every letter in link.lookalike() {
+      not is_unfit(letter) and not sequences.has(root(roots, letter))
+    }
 }
 
 // Whether some chain of single-letter rows leads from one code point to the other. Such a chain
@@ -87,7 +89,32 @@ pub type Reason =
   | second_sequence(first: Link)
   | nested(letter: Char, inner: Link)
 
+// Whether this row has a sequence for the letter, or for one that single-letter rows link it to.
+spec fn gives_a_sequence(link: Link, letter: Char, links: [Link]) -> Bool {
+  link.has_sequence() and are_linked(links, Int(link.letter()), Int(letter))
+}
+
+spec fn match_letter_for_letter(a: [Char], b: [Char], links: [Link]) -> Bool {
+  a.size == b.size and every at in 0..a.size { are_linked(links, Int(a[at]), Int(b[at])) }
+}
+
+spec fn is_acceptable(link: Link, links: [Link]) -> Bool {
+  if not link.has_sequence() { return true }
+
+  sequence = link.lookalike()
+  every letter in sequence { not is_unfit(letter) }
+    and every letter in sequence {
+      every other in links { not gives_a_sequence(other, letter, links) }
+    }
+    and every other in links {
+      if gives_a_sequence(other, link.letter(), links) {
+        match_letter_for_letter(other.lookalike(), sequence, links)
+      }
+    }
+}
+
 pub fn Table.new(take links: List<Link>) -> Table {
+  claim succeeds == every link in old links { is_acceptable(link, old links) }
   claim if succeeds { result.links == old links }
 
   var sets = graph.UnionFind.new(), edges = List<(Int, Int)>(), end: Size = 0
@@ -102,6 +129,13 @@ pub fn Table.new(take links: List<Link>) -> Table {
       if a >= end { sets.smallest_in_set(a) == a } else { sets.smallest_in_set(a) < end }
     }
 
+    // This follows from the first, but only after a long search.
+    invariant every done in links[..at] {
+      done.has_sequence()
+        or sets.smallest_in_set(Int(small(done.left[0])))
+          == sets.smallest_in_set(Int(small(done.right[0])))
+    }
+
     // A row with a sequence merges nothing, so its edge leads back to its own letter.
     left = Int(link.letter())
     right = if link.has_sequence() { left } else { Int(small(link.right[0])) }
@@ -113,7 +147,10 @@ pub fn Table.new(take links: List<Link>) -> Table {
   network = graph.Network.undirected(end, edges) else panic("a table has at most 2^30 rows")
   roots = sets.labels(end)
   sequences = sequences_by_root(links, roots)
-  for link in links {
+  proof settled_rows_are_acceptable(links, roots, sequences)
+  for at, link in links {
+    invariant every done in links[..at] { is_settled(done, roots, sequences) }
+
     if reason_to_refuse(link, roots, sequences) is some(reason) { fail Fault { link, reason } }
   }
 
@@ -141,6 +178,8 @@ fn sequences_by_root(links: [Link], roots: [Size]) -> Map<Size, Link> {
 
 // A name only has one shape if each letter can be spelled out in just one way, and just once.
 fn reason_to_refuse(link: Link, roots: [Size], sequences: Map<Size, Link>) -> Reason? {
+  claim (result is none) == is_settled(link, roots, sequences)
+
   if not link.has_sequence() { return none }
 
   sequence = link.lookalike()

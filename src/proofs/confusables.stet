@@ -451,3 +451,42 @@ pub proof fn beginnings_are_linked_at_one_offset(
   prove t.shape_of(b[..b_end]) == t.shape_of(b)[..t.offset_of(b, b_end)]
   shapes_follow_links(t, a[..a_end], b[..b_end])
 }
+
+// Comparing each sequence with the first of its set finds the same faults as comparing every pair.
+
+spec fn are_roots_of(roots: [Size], links: [Link]) -> Bool {
+  every a: Char {
+    every b: Char {
+      (root(roots, a) == root(roots, b)) == are_linked(links, Int(a), Int(b))
+    }
+  }
+}
+
+proof fn matching_letters_share_roots(links: [Link], roots: [Size], a: Link, b: Link) {
+  require are_roots_of(roots, links)
+  claim match_letter_for_letter(a.lookalike(), b.lookalike(), links)
+    == (roots_of(roots, a.lookalike()) == roots_of(roots, b.lookalike()))
+}
+
+proof fn settled_rows_are_acceptable(links: [Link], roots: [Size], sequences: Map<Size, Link>) {
+  require are_roots_of(roots, links)
+  require every link in links {
+    if link.has_sequence() { sequences.has(root(roots, link.letter())) }
+  }
+
+  require every key, link in sequences {
+    links.has(link) and link.has_sequence() and root(roots, link.letter()) == key
+  }
+
+  claim (every link in links { is_settled(link, roots, sequences) })
+    == every link in links { is_acceptable(link, links) }
+
+  prove every a in links {
+    every b in links {
+      match_letter_for_letter(a.lookalike(), b.lookalike(), links)
+        == (roots_of(roots, a.lookalike()) == roots_of(roots, b.lookalike()))
+    }
+  } by {
+    matching_letters_share_roots(links, roots, a, b)
+  }
+}
