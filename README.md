@@ -2,7 +2,8 @@
 
 Shows a registrar's reviewer which of today's applications could pass for someone else's name, and
 which letters make them look alike. Python's `encodings.idna` decodes each label and encodes it
-again. Your table's letters are merged by union-find, and names with the same shape form a group.
+again. Your table's letters are merged by union-find, those with a sequence, such as rn for m, are
+spelled out, and names with the same shape form a group.
 
 ## Running it
 Building needs Python 3.11 or later and a C compiler. Ship the whole of out/, which has its own Python.
@@ -16,17 +17,27 @@ The three files are CSV in UTF-8, with a header row. Other columns are ignored.
 |-|-|-|
 | Applications | `name`, `owner` | Write a name in Unicode or as `xn--…`. Owners are compared and shown in NFC, so ü may be one character or two. |
 | Existing names | `name`, `owner` | The same. |
-| Table | `letter`, `lookalike` | Each is one character, or a code point such as `U+0430`. |
+| Table | `letter`, `lookalike` | Each is one character, or a code point such as `U+0430`. One of the two may be a sequence of two to four, such as `rn` or `U+0072 U+006E`. A cell that begins with `U+` or `u+` is always code points. |
 
 confusables.csv is a small starter table for you to extend. **A name is only as clear as your table
-is complete.** Each row works both ways, and a capital stands for its small letter.
+is complete.** Each row works both ways, and a capital stands for its small letter. Rows are used
+anywhere in a name and any number of times, so `d,cl` and `l,1` link d to c1, and `w,vv` links vw to wv.
+
+A table is refused, with the lines of one fault, if:
+- A sequence holds a dot, or a character that doesn't belong in a host name.
+- A letter has two sequences that single-letter rows don't link letter for letter. `m,rn` with `m,nn`
+  is refused, but `d,cl` with `d,c1` and `l,1` is fine.
+- A letter inside a sequence has a sequence itself, as with `m,rn` and `n,ri`.
+
+A letter also has the sequences of all that single-letter rows link it to, so `w,vv` with `v,w` is
+refused too. The order of rows doesn't matter.
 
 The exit code is 0 if every application is clear, 1 if one is flagged or needs review, 2 if an
 argument or a file can't be used, and 3 if the report couldn't be written.
 
 ## The report
 After a summary come the groups with different owners, the names that need review, the groups with
-one owner, and the applications with no lookalike. Brackets mark the letters that differ, and each
+one owner, and the applications with no lookalike. Brackets mark the pieces that differ, and each
 has its chain of table rows:
 
     A group of 2 names like paypal.com
@@ -40,6 +51,16 @@ has its chain of table rows:
             like a (U+0061 Latin), by table line 5
           letter 6 is i (U+0069 Latin)
             like l (U+006C Latin), by table line 4, which pairs l with I
+
+With a sequence, a piece may be several letters. Each line of its chain shows what one row changes:
+
+      [c1]ropbox.com
+        application on line 2, owner "Mallory"
+        FLAGGED: could pass for someone else's name
+        compared with dropbox.com, owner "Dropbox":
+          letters 1-2 are c1, in place of d
+            1 (U+0031) is like l (U+006C Latin), by table line 3
+            cl (U+0063 Latin, U+006C Latin) is like d (U+0064 Latin), by table line 48
 
 A name that fails the round trip is neither cleared nor flagged. The codec follows the rules of 2003,
 so it fails some names that are valid today:
@@ -66,7 +87,10 @@ Comparing 50,000 applications with a million names takes about 20 seconds and 1 
 ## Limits
 - A mark on a letter of its own script passes, as it has to in Hindi, Thai or Khmer. So does a whole
   letter such as ü or ệ, which only your table can link to another.
-- A table cell is one letter, so `rn` can't stand for `m`. A longer cell stops the run.
+- A row can't pair two sequences, and a sequence has at most four characters.
+- A second reading doesn't go through the codec again. So `straße<U+202E>.de` doesn't hold back a
+  stranger's strasse.de, nor `xn--bcher-kva<U+2064>.de` their bücher.de. Such an odd name comes to you
+  for review anyway.
 - Whole names are compared, ending and all, so paypal.net isn't a lookalike of paypal.com.
 - Apart from NFC and the spaces around them, owners match exactly. "Acme" and "ACME" are two
   customers, and all the rows whose owner is "N/A" are one. Account numbers work best.
@@ -77,9 +101,9 @@ Comparing 50,000 applications with a million names takes about 20 seconds and 1 
 The proofs begin at the rows that were read from your files, and end at the groups and verdicts that
 the report is written from.
 
-- Two names have the same shape if the table links each letter of one to that letter of the other,
-  through chains of any length, and only then. Every name is in a group, and a group has all the
-  names of its shape and no others.
+- A table's rows are refused exactly when a sequence has one of the three faults above.
+- Two names have the same shape exactly when your rows, sequences included, can turn one into the
+  other. Every name is in a group, and a group has all the names of its shape and no others.
 - A name is free of doubts only if the codec was asked about every one of its labels and gave it
   back, apart from letter case, and no decoded label has a stray mark or would be changed by NFKC.
   Its letters are then the ones that the codec decoded. A label is only doubted for one of those
@@ -89,17 +113,22 @@ the report is written from.
   in either file. Such a name is the one that's chosen to compare it with.
 - An application is cleared exactly when it has no doubts, and the table links it neither to another
   owner's name nor to the second reading of one. Working out that reading is only tested.
-- The letters that are chosen for marking are just those in which two names of the group differ. Each
-  name's comparison leads to the group's first name in at most two steps.
+- Names of one shape are cut wherever the parts before the cut are linked in all of them, and nowhere
+  else. Every letter is in one piece, and the pieces that are chosen for brackets are just those in
+  which two of the names differ.
+- Each name's comparison leads to the group's first name in at most two steps.
 - In the list of groups, those with different owners come first.
 - The groups need attention exactly when one of their applications isn't cleared.
 
-**Checked on every call:** each chain that's shown leads from one letter to the other by rows of your
-table. If it didn't, the program would stop with no report.
+**Checked on every call:** each chain that's shown leads from one piece to the other by rows of your
+table. Its stretches of single-letter rows are checked, and if one were wrong, the program would stop
+with no report. That those and the rows with sequences make up a whole chain is proved.
 
 **Only tested:**
 - The report's text. Generated reports are read back, and their marks, chains, verdicts, counts and
-  sections are checked against a slow model, which also says that each chain is the shortest.
+  sections are checked against a slow model, which also says that a chain between two letters that
+  single-letter rows link is the shortest. Examples check the order of a longer piece's chain.
+- Which fault and which lines a refused table is shown.
 - Escaping names and owners, so that they can't forge or hide a part of the report. The lists of
   blank symbols and of lookalike quotes are made by hand, and may miss some. Two apostrophes in an
   owner can still pass for a double quote.
