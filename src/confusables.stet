@@ -202,9 +202,7 @@ fn Table.spelled_out(self, name: [Char]) -> List<Char> {
 
   var letters = List<Char>()
   letters.reserve(name.size)
-  for at, letter in name {
-    invariant letters == @spelling(name[..at])
-
+  for letter in name {
     if @sequence_row(letter) is some(link) {
       letters.append(link.lookalike())
     } else {
@@ -355,7 +353,6 @@ fn Table.to_sequence(self, letter: Char) -> List<Step> {
   steps = @letter_chain(letter, link.letter())
   step = Step { link, from: [link.letter()], to: link.lookalike() }
   proof step_is_a_chain(self, step)
-  proof chains_follow(self, [letter], step.from, step.to, steps, [step])
   steps + [step]
 }
 
@@ -365,7 +362,6 @@ fn Table.from_sequence(self, letter: Char) -> List<Step> {
   link = @sequence_row(letter) else return []
   step = Step { link, from: link.lookalike(), to: [link.letter()] }
   steps = @letter_chain(link.letter(), letter)
-  proof step_is_a_chain(self, step)
   proof chains_follow(self, step.from, step.to, [letter], [step], steps)
   [step] + steps
 }
@@ -390,10 +386,7 @@ pub fn Table.letter_chain(self, from: Char, to: Char) -> List<Step> {
     }
 
     letter = if left == reached { right } else { left }
-    step = Step { link, from: [reached], to: [letter] }
-    proof step_is_a_chain(self, step)
-    proof chains_follow(self, [from], step.from, step.to, steps, [step])
-    steps.push(step)
+    steps.push(Step { link, from: [reached], to: [letter] })
     reached = letter
   }
 

@@ -66,11 +66,6 @@ fn shared_offsets(positions: [List<Size?>]) -> List<Size> {
   var shared = List<Size>()
   for offset in 0..positions[0].size {
     invariant every each in shared { each < offset and is_shared(positions, each) }
-    invariant every done in 0..offset {
-      if is_shared(positions, done) { shared.has(done) }
-    }
-
-    invariant every index in 1..shared.size { shared[index - 1] < shared[index] }
 
     if positions.all(own => own[offset] is not none) { shared.push(offset) }
   }

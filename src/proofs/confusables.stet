@@ -24,7 +24,6 @@ proof fn spellings_join(t: Table, a: [Char], b: [Char]) {
 
   if b.is_empty() { return }
   spellings_join(t, a, b[..b.size - 1])
-  prove (a + b)[..a.size + b.size - 1] == a + b[..b.size - 1]
 }
 
 proof fn shapes_join(t: Table, a: [Char], b: [Char]) {
@@ -45,8 +44,6 @@ proof fn letter_keeps_its_place(t: Table, name: [Char], at: Size) {
   claim t.shape_of(name).get(at) == root(t.roots, name[at])
 
   plain_letters_stay(t, name[..at + 1])
-  spellings_join(t, name[..at + 1], name[at + 1..])
-  prove name == name[..at + 1] + name[at + 1..]
 }
 
 // No use of a row changes a name's shape.
@@ -78,9 +75,7 @@ pub proof fn chain_keeps_shape(t: Table, from: [Char], to: [Char], steps: [Step]
   (before, after) = around_last_step(t, from, to, steps)
   chain_keeps_shape(t, from, before + step.from + after, steps[..steps.size - 1])
   step_keeps_shape(t, step)
-  shapes_join(t, before, step.from)
   shapes_join(t, before + step.from, after)
-  shapes_join(t, before, step.to)
   shapes_join(t, before + step.to, after)
 }
 
@@ -121,18 +116,11 @@ proof fn chain_grows(
 ) {
   require t.is_chain(from, before + step.from + after, steps) and t.allows(step)
   claim t.is_chain(from, before + step.to + after, steps + [step])
-
-  to = before + step.to + after
-  end = before.size + step.to.size
-  prove to[..before.size] == before and to[before.size..end] == step.to and to[end..] == after
-  prove (steps + [step])[..steps.size] == steps
 }
 
 proof fn step_is_a_chain(t: Table, step: Step) {
   require t.allows(step)
   claim t.is_chain(step.from, step.to, [step])
-
-  chain_grows(t, step.from, [], [], step, [])
 }
 
 proof fn chain_continues(
@@ -153,10 +141,7 @@ proof fn chain_continues(
   rest = second[..second.size - 1]
   (left, right) = around_last_step(t, from, to, second)
   chain_continues(t, start, first, before, from, left + step.from + right, after, rest)
-  prove before + (left + step.from + right) + after == (before + left) + step.from + (right + after)
   chain_grows(t, start, first + rest, before + left, step, right + after)
-  prove before + to + after == (before + left) + step.to + (right + after)
-  prove first + second == first + rest + [step]
 }
 
 proof fn chains_follow(t: Table, a: [Char], b: [Char], c: [Char], first: [Step], second: [Step]) {
@@ -201,8 +186,6 @@ proof fn letter_chains_join(t: Table, a: [Char], b: [Char], chains: [List<Step>]
     [b[last]],
     chains[last],
   )
-  prove a == a[..last] + [a[last]] and b == b[..last] + [b[last]]
-  prove end_to_end(chains) == end_to_end(chains[..last]) + chains[last]
 }
 
 proof fn spelling_chains_join(t: Table, name: [Char], chains: [List<Step>]) {
@@ -222,9 +205,6 @@ proof fn spelling_chains_join(t: Table, name: [Char], chains: [List<Step>]) {
     t.spelling([letter]),
     chains[rest.size],
   )
-  prove name == rest + [letter]
-  spellings_join(t, rest, [letter])
-  prove end_to_end(chains) == end_to_end(earlier) + chains[rest.size]
 }
 
 proof fn joining_chains_join(t: Table, name: [Char], chains: [List<Step>]) {
@@ -244,9 +224,6 @@ proof fn joining_chains_join(t: Table, name: [Char], chains: [List<Step>]) {
     [letter],
     chains[rest.size],
   )
-  prove name == rest + [letter]
-  spellings_join(t, rest, [letter])
-  prove end_to_end(chains) == end_to_end(earlier) + chains[rest.size]
 }
 
 proof fn stages_make_a_chain(
@@ -298,7 +275,6 @@ proof fn links_follow(t: Table, a: [Char], b: [Char], c: [Char]) {
     }
   } by {
     chains_follow(t, a, b, c, first.steps, second.steps)
-    chain_links(t, a, c, Chain { steps: first.steps + second.steps })
   }
 }
 
@@ -314,7 +290,6 @@ proof fn links_join(t: Table, a: [Char], b: [Char], c: [Char], d: [Char]) {
     }
   } by {
     chains_join(t, a, b, first.steps, c, d, second.steps)
-    chain_links(t, a + c, b + d, Chain { steps: first.steps + second.steps })
   }
 }
 
@@ -327,8 +302,6 @@ proof fn row_links_its_cells(t: Table, link: Link) {
   back = Step { link, from: there.to, to: there.from }
   step_is_a_chain(t, there)
   step_is_a_chain(t, back)
-  chain_links(t, there.from, there.to, Chain { steps: [there] })
-  chain_links(t, back.from, back.to, Chain { steps: [back] })
 }
 
 proof fn rows_link_letters(t: Table, rows: [Link], a: Char, b: Char) {
@@ -405,12 +378,15 @@ proof fn shapes_follow_links(t: Table, a: [Char], b: [Char]) {
   }
 
   if t.shape_of(a) != t.shape_of(b) { return }
+
+  // A chain leads from `a` to its spelling, and letter by letter to that of `b`.
   name_links_its_spelling(t, a)
-  name_links_its_spelling(t, b)
-  prove every at in 0..t.spelling(a).size { t.shape_of(a)[at] == t.shape_of(b)[at] }
   roots_link_names(t, t.spelling(a), t.spelling(b))
   links_follow(t, a, t.spelling(a), t.spelling(b))
-  links_follow(t, a, t.spelling(b), b)
+
+  // Another leads from there to `b`.
+  name_links_its_spelling(t, b)
+  links_follow(t, a, t.spelling(b), b)  // This puts the two end to end.
 }
 
 // Where names that have one shape line up.
@@ -420,8 +396,6 @@ proof fn offset_grows(t: Table, name: [Char], at: Int) {
   claim t.offset_of(name, at + 1)
     == t.offset_of(name, at)
       + if t.sequence_row(name[at]) is some(link) { link.lookalike().size } else { 1 }
-
-  prove name[..at + 1][..at] == name[..at]
 }
 
 pub proof fn offsets_rise(t: Table, name: [Char], earlier: Int, later: Int) {
@@ -431,7 +405,6 @@ pub proof fn offsets_rise(t: Table, name: [Char], earlier: Int, later: Int) {
 
   if earlier == later { return }
   offsets_rise(t, name, earlier, later - 1)
-  offset_grows(t, name, later - 1)
 }
 
 pub proof fn beginnings_are_linked_at_one_offset(
@@ -446,9 +419,6 @@ pub proof fn beginnings_are_linked_at_one_offset(
 
   shapes_join(t, a[..a_end], a[a_end..])
   shapes_join(t, b[..b_end], b[b_end..])
-  prove a == a[..a_end] + a[a_end..] and b == b[..b_end] + b[b_end..]
-  prove t.shape_of(a[..a_end]) == t.shape_of(a)[..t.offset_of(a, a_end)]
-  prove t.shape_of(b[..b_end]) == t.shape_of(b)[..t.offset_of(b, b_end)]
   shapes_follow_links(t, a[..a_end], b[..b_end])
 }
 

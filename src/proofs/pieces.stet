@@ -27,8 +27,6 @@ proof fn pieces_cover(t: Table, name: CutName, positions: [Size?], offsets: [Siz
   claim name.is_covered()
 
   prove every index in 0..offsets.size { offsets[0] <= offsets[index] <= offsets[offsets.size - 1] }
-  prove t.offset_of(name.letters, 0) == 0
-  prove t.offset_of(name.letters, name.letters.size) == positions.size - 1
   prove every index in 1..offsets.size { name.cuts[index - 1] < name.cuts[index] } by {
     offsets_rise(t, name.letters, min(name.cuts[index], name.cuts[index - 1]), name.cuts[index - 1])
   }
@@ -99,7 +97,6 @@ proof fn cuts_line_up(
       and b.cuts[index] <= b.letters.size
       and t.links_names(a.letters[..end], b.letters[..b.cuts[index]])
   } by {
-    prove in_a[offsets[index]] == end and in_b[offsets[index]] == b.cuts[index]
     beginnings_are_linked_at_one_offset(t, a.letters, end, b.letters, b.cuts[index])
   }
 }
@@ -134,7 +131,6 @@ proof fn shared_offsets_make_the_cuts(
     ends_have_positions(t, names[index], own)
   }
 
-  prove is_shared(positions, 0) and is_shared(positions, last)
   prove every index, name in cut_names { name.is_covered() } by {
     pieces_cover(t, name, positions[index], shared)
   }
