@@ -55,7 +55,7 @@ test "two names have one shape just when rows can turn one into the other" (
   other: ShortWord,
   choices: List<u8>,
 ) {
-  model = Model.accepting(rules)
+  model = Model.accepting(each(rules, rewriting.tangled_rules() + rules))
   confusables = Table(model.links())
   b = model.disguised(each(a, other, a.reversed()), choices)
   expect (confusables.shape(chars_of(a)) == confusables.shape(chars_of(b))) == model.can_turn(a, b)

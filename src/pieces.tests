@@ -29,7 +29,7 @@ test "names are cut just where the parts before the cut are linked in all of the
   original: ShortWord,
   disguises: List<List<u8>>,
 ) {
-  model = Model.accepting(rules)
+  model = Model.accepting(each(rules, rewriting.tangled_rules() + rules))
   words = [copy original[..]] + disguises.map(choices => model.disguised(original, choices))
   names = words.map(word => chars_of(word))
   found = cut(names.map(name => name[..]), Table(model.links()))

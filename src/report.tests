@@ -357,7 +357,7 @@ test "with sequences, each difference is in brackets and has a chain of the tabl
   original: ShortWord,
   disguises: [List<u8>; 3],
 ) {
-  model = Model.accepting(rules)
+  model = Model.accepting(each(rules, rewriting.tangled_rules() + rules))
   words = disguises.map(choices => model.disguised(original, choices))
   entries = words.map(word => existing(spelling(word), "Ann"))
   sections = report_block(entries, Table(model.links())).sections()

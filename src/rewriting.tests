@@ -73,6 +73,22 @@ pub fn Model.accepting(rules: [Rule]) -> Model {
   model
 }
 
+// Generated rows seldom meet as these do, with single-letter rows on both sides of a sequence, and
+// a sequence that can overlap itself.
+pub fn tangled_rules() -> List<Rule> {
+  rows: List<(Letter, Word)> = [
+    (:a, [:l, :i]),
+    (:l, [:one]),
+    (:cyrillic_a, [:a]),
+    (:alpha, [:l, :l]),
+  ]
+  rows.map(((letter, word)) => Rule {
+    letter: Cell { letter, is_capital: false },
+    lookalike: word.map(each => Cell { letter: each, is_capital: false }),
+    is_reversed: false,
+  })
+}
+
 // Every word that's made by putting `to` in place of one `from`.
 pub fn replacements(word: [Letter], from: [Letter], to: [Letter]) -> List<Word> {
   var found = List<Word>()
