@@ -24,10 +24,13 @@ test "a third name can take away a cut that two would share" {
   expect with_bars("cl c1") == "c|l c|1" and with_bars("cl c1 d") == "cl c1 d"
 }
 
+// The model compares every pair of names, so its groups have to be small.
+type Disguises = List<List<u8>> where it.size <= 8
+
 test "names are cut just where the parts before the cut are linked in all of them" (
   rules: List<Rule>,
   original: ShortWord,
-  disguises: List<List<u8>>,
+  disguises: Disguises,
 ) {
   model = Model.accepting(each(rules, rewriting.tangled_rules() + rules))
   words = [copy original[..]] + disguises.map(choices => model.disguised(original, choices))
