@@ -11,11 +11,13 @@ None.
 4. An application that resembles someone else's name is never cleared.
 5. A name that fails the round trip comes to me for review. It's never cleared, and never flagged.
 6. Groups with different owners come first.
-7. No application is left out of the report, and no name or owner can forge or hide a part of it.
+7. No application is left out of the report, full or brief, and no name or owner can forge or hide a
+   part of it.
 8. A name with a stray mark, or one that today's normalizing (NFKC) would change, always comes to me
    for review.
 9. An application that looks like the second reading of someone else's name is never cleared.
 10. A table with no sequences marks and explains each letter by itself, and isn't slowed by them.
+11. Every application gets the same verdict with `--brief` as without it, and the exit code is the same.
 
 ## Other rules
 - A label that's written in Unicode is encoded first, and has to decode to what was written.
@@ -59,5 +61,9 @@ None.
   chains still show the pieces of it that they differ in.
 - An existing name that resembles nothing and needs no review isn't listed.
 - Letters are numbered from 1 in the decoded name, dots included.
-- A character that's invisible, or could be taken for the report's own marks, is shown as `<U+202E>`.
-  The marks are brackets of any script in a name, and double quotes and `<` anywhere.
+- In the full report, a character that's invisible, or could be taken for the report's own marks, is
+  shown as `<U+202E>`. The marks are brackets of any script in a name, and double quotes and `<` anywhere.
+- The brief report only does that, for rule 7, to a character that's unsafe to print: a control
+  character such as a tab or a line break, a line or paragraph separator, a mark that changes the
+  direction of text, or U+10FE80 to U+10FEFF, which stand for raw bytes. All else stays as it's
+  written, even an invisible character, a quote or the text `<U+0009>` itself.
