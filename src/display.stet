@@ -64,3 +64,18 @@ pub fn quoted(text: Str) -> Text {
 
   "\"{parts.join("")}\""
 }
+
+// A name or an owner in the brief report. The reviewer looks it up in her own records, so it stays
+// as it's written, apart from what could start another field or line, or steer her terminal.
+pub fn field(text: Str) -> Text {
+  var shown = ""
+  for character in text.chars {
+    if character.is_unsafe_to_print() {
+      shown.add("<{code_point(character)}>")
+    } else {
+      shown.push_char(character)
+    }
+  }
+
+  shown
+}

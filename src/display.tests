@@ -1,3 +1,5 @@
+import ./samples
+
 expect written_name("PayPal-1.рф") == "PayPal-1.рф"
 expect written_name("p[a] \u{202e}\n") == "p<U+005B>a<U+005D><U+0020><U+202E><U+000A>"
 expect quoted("Müller & Co. [EU]") == "\"Müller & Co. [EU]\""
@@ -48,5 +50,21 @@ test "each of Unicode's double quotes is escaped, and so is each other form of a
         or unicode.nfkc(text) is "\"" | "<" | "′′" | "\u{2035}\u{2035}" {
       expect quoted(text) == "\"<{code_point(character)}>\""
     }
+  }
+}
+
+expect field("") == ""
+expect field("_A b[1].COM. \"<ü>\" \\t\u{200c}") == "_A b[1].COM. \"<ü>\" \\t\u{200c}"
+expect field("a\tb\r\nc\u{1b}[2K\u{202e}") == "a<U+0009>b<U+000D><U+000A>c<U+001B>[2K<U+202E>"
+
+test "a field only escapes controls, separators, marks of direction and stand-ins for bytes" {
+  marks_of_direction = Set.of(samples.characters_with("Bidi_Control"))
+  for code in 0..=0x10ffff {
+    character = Char.of(u32(code)) else continue
+    is_escaped = unicode.category(character) is :control | :line_separator | :paragraph_separator
+      or marks_of_direction.has(character)
+      or 0x10fe80 <= code <= 0x10feff
+    expected = if is_escaped { "<{code_point(character)}>" } else { "{character}" }
+    expect field("{character}") == expected
   }
 }
