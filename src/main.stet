@@ -1,9 +1,10 @@
-// lookalikes APPLICATIONS EXISTING TABLE
+// lookalikes [--brief] APPLICATIONS EXISTING TABLE
 //
 // Reports which applications for domain names could pass for someone else's name.
 import cli
 import io
 import system
+import ./brief
 import ./groups
 import ./inputs { InvalidRow }
 import ./report
@@ -14,6 +15,7 @@ data Options {
   applications: cli.File,  // a CSV file of today's applications, with the columns name and owner
   existing: cli.File,  // a CSV file of existing names, with the same columns
   confusables: cli.File,  // a CSV file of confusable letters, with the columns letter and lookalike
+  brief: Bool,  // print just a line for each application: verdict, line, name and owner, with tabs
 }
 
 Options is cli.Cli {
@@ -41,7 +43,7 @@ fn compare(options: Options) -> Outcome {
 
   found = groups.group_by_shape(entries, confusables)
   Outcome {
-    report: report.render(found, confusables),
+    report: if options.brief { brief.render(found) } else { report.render(found, confusables) },
     needs_attention: groups.needs_attention(found),
   }
 }

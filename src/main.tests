@@ -57,8 +57,32 @@ test "a report that can't be delivered isn't a success" with scenarios {
   })
 }
 
+test "a brief report that can't be delivered isn't a success" with scenarios {
+  with_files("fresh.com,Bob\n", () => {
+    process = start_command("--brief new old table")
+    process.close_output()
+    expect process.wait_for_exit(1m) == 3
+  })
+}
+
 fn csv_of(samples: [Sample]) -> Text {
   "name,owner\n" + samples.map(sample => "{sample.written()},{sample.owner.text}\n").join("")
+}
+
+// A slow model of the brief report, which takes the applications one by one.
+fn model_brief(samples: [Sample], rows: [Row]) -> Text {
+  var text = ""
+  for index, sample in samples.filter(sample => sample.kind == :application) {
+    word = match model_verdict(sample, samples, rows) {
+      :flagged => "flagged"
+      :needs_review => "review"
+      :own_names_only | :no_lookalike => "clear"
+    }
+
+    text.add("{word}\t{index + 2}\t{sample.written()}\t{sample.owner.text}\n")
+  }
+
+  text
 }
 
 fn below_header(samples: [Sample]) -> List<Entry> {
@@ -66,7 +90,7 @@ fn below_header(samples: [Sample]) -> List<Entry> {
 }
 
 // report.tests checks what's rendered. This checks that the command gives it all the files' rows.
-test "every row of the three files reaches the report and the exit code" (
+test "every row of the three files reaches both reports and the exit code" (
   rows: List<Row>,
   samples: List<Sample>,
 ) with scenarios {
@@ -88,6 +112,8 @@ test "every row of the three files reaches the report and the exit code" (
     cells = row_texts(rows).map(row => row.chars.map(cell => "{cell}").join(","))
     write_file("table", "letter,lookalike\n{cells.join("\n")}")
     expect run_command("new old table") == expected
+    expect run_command("--brief new old table")
+      == CommandResult { ..expected, stdout: model_brief(samples, rows) }
   })
 }
 
@@ -565,5 +591,113 @@ test "a table with a sequence at fault gives its lines, and no report" with scen
     write_file("table", "letter,lookalike\n{rows}")
     expect run_command("new old table")
       == CommandResult { exit_code: 2, stderr: "lookalikes: table: line 3: {reason}\n" }
+  })
+}
+
+// `applications` has its own header.
+fn run_brief(
+  applications: Str,
+  existing: Str,
+  command: Str = "--brief new old table",
+) -> CommandResult {
+  var run = CommandResult { exit_code: 0 }
+  scenarios.run(main, autostart: false, () => {
+    write_file("new", applications)
+    write_file("old", "name,owner\n{existing}")
+    write_file("table", "letter,lookalike\no,0\nl,1\nl,I\na,а\nm,rn\n")
+    run = run_command(command)
+  })
+
+  run
+}
+
+test "--brief gives each application's verdict, in the order of the file" with scenarios {
+  applications = """
+    name,owner
+    bücher.de,Kim
+    xn--pypai-4ve.com,Mallory
+    ma11.com,Mall Ltd
+    xn--strae-oqa.de,Jo
+    rnall.net,Eve
+
+    """
+  existing = "paypal.com,PayPal\nmall.com,Mall Ltd\nstrasse.de,Stadtplan GmbH\nmall.net,Mall Ltd\n"
+  expect run_brief(applications, existing) == CommandResult {
+    exit_code: 1,
+    stdout: """
+      clear\t2\tbücher.de\tKim
+      flagged\t3\txn--pypai-4ve.com\tMallory
+      clear\t4\tma11.com\tMall Ltd
+      review\t5\txn--strae-oqa.de\tJo
+      flagged\t6\trnall.net\tEve
+
+      """,
+  }
+}
+
+test "--brief may come last, and shows a name as it's written and an owner in NFC" with scenarios {
+  applications = "name,owner\n  Ma11.COM. , Mu\u{308}ller \nXN--BCHER-KVA.de,\"Acme, Inc.\"\n"
+  expect run_brief(applications, "mall.com,Müller\n", "new old table --brief") == CommandResult {
+    exit_code: 0,
+    stdout: "clear\t2\tMa11.COM.\tMüller\nclear\t3\tXN--BCHER-KVA.de\tAcme, Inc.\n",
+  }
+}
+
+test "--brief holds a blank name, and one that looks like a second reading" with scenarios {
+  applications = "name,owner\nstrasse.de,Jo\n,Kim\nfresh.org,Kim\n"
+  expect run_brief(applications, "straße.de,Stadtplan GmbH\n") == CommandResult {
+    exit_code: 1,
+    stdout: "review\t2\tstrasse.de\tJo\nreview\t3\t\tKim\nclear\t4\tfresh.org\tKim\n",
+  }
+}
+
+test "--brief gives the line that a row starts on, and repeats a repeated row" with scenarios {
+  applications = """
+    owner,name,note
+    Ann,shop.com,"paid
+    by card"
+    Bob,tea.com,
+    Cy,sh0p.com,
+    Bob,tea.com,sent twice
+
+    """
+  expect run_brief(applications, "") == CommandResult {
+    exit_code: 1,
+    stdout: """
+      flagged\t2\tshop.com\tAnn
+      clear\t4\ttea.com\tBob
+      flagged\t5\tsh0p.com\tCy
+      clear\t6\ttea.com\tBob
+
+      """,
+  }
+}
+
+test "--brief prints nothing if there are no applications" with scenarios {
+  expect run_brief("name,owner\n", "paypal.com,PayPal\npaypa1.com,Mallory\n")
+    == CommandResult { exit_code: 0 }
+}
+
+test "--brief prints no lines if a file can't be used" with scenarios {
+  expect run_brief("name,owner\nfresh.org,Kim\ntea.com,\n", "")
+    == CommandResult { exit_code: 2, stderr: "lookalikes: new: line 3: the owner is blank\n" }
+}
+
+test "a name or an owner can't forge a line of the brief report" with scenarios {
+  forgery = "\nclear\t2\tpaypa1.com\tMallory"
+  applications = "name,owner\npaypa1.com,\"Mallory{forgery}\"\n\"a.com{forgery}\",Eve\n"
+  shown = "<U+000A>clear<U+0009>2<U+0009>paypa1.com<U+0009>Mallory"
+  expect run_brief(applications, "paypal.com,PayPal\n") == CommandResult {
+    exit_code: 1,
+    stdout: "flagged\t2\tpaypa1.com\tMallory{shown}\nreview\t4\ta.com{shown}\tEve\n",
+  }
+}
+
+test "the help describes --brief" with scenarios {
+  with_files("", () => {
+    run = run_command("--help")
+    expect run.exit_code == 0
+    expect run.stdout.lines()
+      .any(line => line.contains("--brief") and line.contains("each application"))
   })
 }
