@@ -34,3 +34,11 @@ Compared 20,003 applications and 100,000 existing names. Of the applications:
 SUMMARY
 head -n 5 report.txt | cmp - expected.txt
 test "$(grep -c 'Han), by table line' report.txt)" = 5000
+
+# The brief report gives the same verdicts, beside each row of the applications as it's written.
+status=0
+"$PROGRAM" applications.csv existing.csv table.csv --brief > brief.txt || status=$?
+test "$status" = 1
+{ seq 20000 | sed 's/.*/clear/'; printf 'flagged\nreview\nreview\n'; } > verdicts.txt
+seq 2 20004 > lines.txt
+tail -n +2 applications.csv | tr , '\t' | paste verdicts.txt lines.txt - | cmp - brief.txt
