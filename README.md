@@ -84,6 +84,28 @@ looks like that reading goes to review, as strasse.de does for straße.de. NOTES
 
 Comparing 50,000 applications with a million names takes about 20 seconds and 1 GB of memory.
 
+## The brief report
+With `--brief`, before or after the three files, there's one line for each application, in the order
+of your file, and nothing else. The verdicts, the exit code and the messages are the same as without it.
+
+    out/lookalikes --brief example/applications.csv example/existing.csv confusables.csv
+
+    flagged	2	xn--pypai-4ve.com	Mallory
+    clear	3	ma11.com	Mall Ltd
+    review	4	xn--strae-oqa.de	Jo
+    clear	5	bücher.de	Kim
+
+A line has four fields, with one tab between them:
+
+1. The verdict: `flagged`, `review` or `clear`.
+2. The number of the line that the application's row starts on.
+3. The name as you wrote it, without the spaces around it. A blank name is an empty field.
+4. The owner, in NFC.
+
+So that nobody can forge a line, a tab, a line break or another character that's unsafe to print is
+shown as its code point, such as `<U+0009>`. The line number still finds that row. Nothing is quoted,
+and a field may hold a `"`, so have your script split each line at its tabs, and not read it as CSV.
+
 ## Limits
 - A mark on a letter of its own script passes, as it has to in Hindi, Thai or Khmer. So does a whole
   letter such as ü or ệ, which only your table can link to another.
@@ -119,6 +141,9 @@ the report is written from.
 - Each name's comparison leads to the group's first name in at most two steps.
 - In the list of groups, those with different owners come first.
 - The groups need attention exactly when one of their applications isn't cleared.
+- The lines that are chosen for the brief report are just the groups' applications, in the order of
+  their line numbers, each with the verdict that the full report is written from. One has a word
+  other than `clear` exactly when the groups need attention.
 
 **Checked on every call:** each chain that's shown leads from one piece to the other by rows of your
 table. Its stretches of single-letter rows are checked, and if one were wrong, the program would stop
@@ -128,6 +153,8 @@ with no report. That those and the rows with sequences make up a whole chain is 
 - The report's text. Generated reports are read back, and their marks, chains, verdicts, counts and
   sections are checked against a slow model, which also says that a chain between two letters that
   single-letter rows link is the shortest. Examples check the order of a longer piece's chain.
+- The brief report's text, and that each row gets just one line. It's compared with the slow model's
+  on generated files.
 - Which fault and which lines a refused table is shown.
 - Escaping names and owners, so that they can't forge or hide a part of the report. The lists of
   blank symbols and of lookalike quotes are made by hand, and may miss some. Two apostrophes in an
