@@ -112,7 +112,8 @@ and a field may hold a `"`, so have your script split each line at its tabs, and
 - A row can't pair two sequences, and a sequence has at most four characters.
 - A second reading doesn't go through the codec again. So `straße<U+202E>.de` doesn't hold back a
   stranger's strasse.de, nor `xn--bcher-kva<U+2064>.de` their bücher.de. Such an odd name comes to you
-  for review anyway.
+  for review anyway. But if it's an existing name, only the full report shows it: `--brief` and the
+  exit code don't.
 - Whole names are compared, ending and all, so paypal.net isn't a lookalike of paypal.com.
 - Apart from NFC and the spaces around them, owners match exactly. "Acme" and "ACME" are two
   customers, and all the rows whose owner is "N/A" are one. Account numbers work best.
@@ -120,39 +121,40 @@ and a field may hold a `"`, so have your script split each line at its tabs, and
   under review, so that you look at both.
 
 ## What's proved
-The proofs begin at the rows that were read from your files, and end at the groups and verdicts that
-the report is written from.
+The proofs cover the decisions: the groups, the verdicts and what goes in brackets. Reading your
+files and printing those decisions are only tested. Two names are *linked* if your table's rows,
+sequences included, can turn one into the other.
 
-- A table's rows are refused exactly when a sequence has one of the three faults above.
-- Two names have the same shape exactly when your rows, sequences included, can turn one into the
-  other. Every name is in a group, and a group has all the names of its shape and no others.
-- A name is free of doubts only if the codec was asked about every one of its labels and gave it
-  back, apart from letter case, and no decoded label has a stray mark or would be changed by NFKC.
-  Its letters are then the ones that the codec decoded. A label is only doubted for one of those
-  reasons, or if it's empty, too long or has an unfit character.
-- A name with a doubt always gets "needs review".
-- An application with no doubts is flagged exactly when the table links it to another owner's name,
-  in either file. Such a name is the one that's chosen to compare it with.
-- An application is cleared exactly when it has no doubts, and the table links it neither to another
-  owner's name nor to the second reading of one. Working out that reading is only tested.
-- Names of one shape are cut wherever the parts before the cut are linked in all of them, and nowhere
-  else. Every letter is in one piece, and the pieces that are chosen for brackets are just those in
-  which two of the names differ.
+- Once its rows are read, a table is refused exactly when a sequence has one of the three faults above.
+- Every name is in a group, with all the names that it's linked to and no others.
+- A name *passes* only if the codec gave back every one of its labels, apart from letter case, and no
+  decoded label has a stray mark, a character that a host name can't hold, or anything that NFKC
+  would change. It's then compared by the letters that the codec decoded. A name only fails for one
+  of those reasons, or for a label that's empty or too long.
+- A name that doesn't pass always gets "needs review".
+- An application is flagged exactly when it passes and is linked to another owner's name, in either
+  file. It's then compared with such a name, never with its owner's own.
+- An application is cleared exactly when it passes, and is linked neither to another owner's name nor
+  to the second reading of one. Working out the letters and the second reading of a name that
+  doesn't pass is only tested.
+- A group's names are cut into pieces wherever the parts before the cut are linked in all of them,
+  and nowhere else. Every letter is in one piece, and a piece is chosen for brackets exactly when two
+  of the names differ in it.
 - Each name's comparison leads to the group's first name in at most two steps.
-- In the list of groups, those with different owners come first.
-- The groups need attention exactly when one of their applications isn't cleared.
-- The lines that are chosen for the brief report are just the groups' applications, in the order of
-  their line numbers, each with the verdict that the full report is written from. One has a word
-  other than `clear` exactly when the groups need attention.
+- Groups with different owners are sorted first. The order of the report's sections is only tested.
+- The check that chooses exit code 1 over 0 is true exactly when an application isn't cleared.
+- The brief report has a line for every application and for nothing else, in the order of your file,
+  with the verdict that the full report is written from. Some line isn't `clear` exactly when that
+  same check chooses exit code 1.
 
 **Checked on every call:** each chain that's shown leads from one piece to the other by rows of your
-table. Its stretches of single-letter rows are checked, and if one were wrong, the program would stop
-with no report. That those and the rows with sequences make up a whole chain is proved.
+table. The steps between single letters are checked, and if one were wrong, the program would stop
+with no report. It's proved that they join the steps with sequences into a whole chain.
 
 **Only tested:**
 - The report's text. Generated reports are read back, and their marks, chains, verdicts, counts and
-  sections are checked against a slow model, which also says that a chain between two letters that
-  single-letter rows link is the shortest. Examples check the order of a longer piece's chain.
+  sections are checked against a slow model. That also checks that a chain of single letters is as
+  short as it can be. Examples check the order of a longer piece's chain.
 - The brief report's text, and that each row gets just one line. It's compared with the slow model's
   on generated files.
 - Which fault and which lines a refused table is shown.
@@ -161,8 +163,9 @@ with no report. That those and the rows with sequences make up a whole chain is 
   owner can still pass for a double quote.
 - Reading the files, including owners in NFC, and the exit codes. Generated files are run through
   the command.
-- Python's side, and the letters, the second reading and the choice of reason for a name under
-  review. Generated disguises of a name are checked to hold back a stranger's application for it.
-- What counts as letter case, as a combining mark or as an unfit character, and joining labels with
-  dots. The proofs share those definitions with the code, and take NFKC and scripts from Stet's
-  library, which has Unicode 17.
+- The Python code that calls the codec, and which reason is shown for a name under review.
+- That a disguised name holds back a stranger's application for the plain one. Generated disguises
+  are tried, and "Limits" has some that get through.
+- What counts as letter case, as a combining mark or as a character that a host name can't hold, and
+  joining labels with dots. The proofs share those definitions with the code, and take NFKC and
+  scripts from Stet's library, which has Unicode 17.
