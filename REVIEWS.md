@@ -51,3 +51,43 @@ Each of these was seen, and may be what you want. Those that could hurt most com
    run as damaged, though NOTES.md says that plain spaces around a cell are ignored.
 8. **Should a name that DNS rules out go to review?** `-paypal.com` is clear, and so is a name of a
    million characters in short labels.
+
+## 2027-01-06, a second review, at commit 6bfb31e
+No new bug was found. The bug above is still open, and a repeated column shows it too: a table that
+begins `\n\nletter,letter,lookalike` gets `line 1: two columns have the same name`, for line 3.
+
+### What was tried
+- Second readings, against an independent model of NOTES.md: 10,000 applications in 400 runs, with
+  invisible characters, stray marks, styled letters, ß, other dots and `xn--` forms in both files.
+  Every brief line matched, and each application had the same verdict in the full report. The files
+  had blank lines and cells of several lines, so that checked the line numbers too.
+- Reports read by hand: a real owner beside a stranger, several second readings of one name, blank
+  names, Turkish and Cherokee capitals, Hebrew, and a table row for the dot.
+- The released program: moved, run through a link, with an empty or a misleading Python environment,
+  with closed streams, odd arguments and file names, and eight runs at once. Without its Python it
+  exits with 2. If its Python is killed during a run, it prints no lines and exits with 101.
+- 200,000 Chinese and Russian names, and 20,000 lookalikes with the last code point in the table.
+
+### For the owner to decide
+Each of these was seen, and may be what you want. Those that could hurt most come first.
+
+1. **Should a line break in an owner stop the run?** Two stray quotes make one cell of all the rows
+   between them, which is valid CSV. With the three existing rows `a.com,"Acme`, `bankl.com,B` and
+   `x.com,Monitors 24"`, a stranger's `bank1.com` is `clear`, with exit code 0 and no warning. Among
+   the applications, the rows that are swallowed get no line of their own.
+2. **Should a table cell that's probably a slip be refused?** `a,0430` (no `U+`), `a,аα` (two
+   lookalikes in one cell) and `a,Ð°` (saved in the wrong encoding) are taken for sequences, and
+   `a,?` for a letter. With each, `pаypal.com` with a Cyrillic а is `clear` against paypal.com.
+3. **Should two names under review be tied together when their second readings match?** A
+   stranger's `stra<U+00AD>ße.de`, with a soft hyphen, goes to review, and so does the existing
+   `straße.de`. Both are read as strasse.de, but neither entry mentions the other, so in a long
+   report you could release the application without seeing whose name it copies.
+4. **Should you see the chain when a second reading holds an application back?** `strаsse.de`, with
+   a Cyrillic а, "looks like another reading of straße.de". No letter is marked, and no row is given.
+5. **Are many of your names internationalized?** README.md's 20 seconds for a million names only
+   fits ASCII. 200,000 Chinese and Russian names took 195 s in Unicode and 106 s as `xn--…`, against
+   8 s for ASCII, so a million would take some 9 to 16 minutes. Python's codec alone takes about half
+   to three quarters of that.
+6. **Should a tab or a line break around a name send it to review?** `paypal.com<U+0009>` is treated
+   and shown as `paypal.com`, and can be `clear`. NOTES.md says that only plain spaces are ignored
+   around a name.
