@@ -701,3 +701,36 @@ test "the help describes --brief" with scenarios {
       .any(line => line.contains("--brief") and line.contains("each application"))
   })
 }
+
+// Runs the command for each report, on whole files, and expects just this message.
+fn expect_refusal(applications: Str, existing: Str, rows: Str, message: Str) {
+  scenarios.run(main, autostart: false, () => {
+    write_file("new", applications)
+    write_file("old", existing)
+    write_file("table", rows)
+    for command in ["new old table", "--brief new old table"] {
+      expect run_command(command)
+        == CommandResult { exit_code: 2, stderr: "lookalikes: {message}\n" }
+    }
+  })
+}
+
+const digits_table = "letter,lookalike\nl,1\no,0\n"
+
+test "two stray quotes can't swallow an existing name" with scenarios {
+  expect_refusal(
+    "name,owner\nbank1.com,Mallory\n",
+    "name,owner\ntea.com,Bob\na.com,\"Acme\nbankl.com,B\nx.com,Monitors 24\"\n",
+    digits_table,
+    "old: line 3: the owner has a line break, so a stray quote may have swallowed rows",
+  )
+}
+
+test "two stray quotes can't swallow an application" with scenarios {
+  expect_refusal(
+    "name,owner\n\"a.com,Acme\nbank1.com,Mallory\nx.com\",Kim\n",
+    "name,owner\nbankl.com,B\n",
+    digits_table,
+    "new: line 2: the name has a line break, so a stray quote may have swallowed rows",
+  )
+}
