@@ -63,6 +63,38 @@ test "a row that can't be used is refused with its line" {
   expect rows_of("name,owner\na.com,Ann\n{row}\n") fails InvalidRow { line: 3, .. }
 }
 
+// A quote that isn't meant as CSV. One that stands alone may be a ditto mark.
+type Stray = opening | closing | alone
+
+fn Stray.applied_to(self, cell: Str) -> Text {
+  match self {
+    :opening => "\"{cell}"
+    :closing => "{cell}\""
+    :alone => "\""
+  }
+}
+
+test "wherever two stray quotes are among the names and owners, no row vanishes" {
+  header = each("name,owner", "owner,name", "note,name,owner", "name,owner,note", "owner,note,name")
+  headings = header.split(',').list()
+  cells: List<Text> = headings.map(heading => heading.replace("name", "a.com"))
+  var rows = List.filled(3, cells)
+  (first, last) = each((0, 0), (0, 1), (0, 2), (1, 2))
+  for at in [first, last] {
+    column = headings.find(each("name", "owner")) else panic("each header has both")
+    rows[at][column] = each(Stray.all).applied_to(rows[at][column])
+  }
+
+  ending = each("\n", "\r\n")
+  text = header + ending + rows.map(row => row.join(",") + ending).join("")
+  entries = read_entries(text, :existing) catch e {
+    expect first + 2 <= e.line <= last + 2
+    return
+  }
+
+  expect entries.map(entry => entry.line) == [2, 3, 4]
+}
+
 test "a blank name goes to review" {
   expect read_entries("name,owner\n,Ann\n", :application)[0].name.needs_review()
 }
