@@ -1,7 +1,12 @@
 # Notes
 
 ## Open questions about the spec
-None.
+- **Should a line break around a cell be ignored even when it hides a row?** The two rows `b.com,"` and
+  `c.com,"`, with ditto marks, are valid CSV for one row, whose owner is a line break and `c.com,`.
+  Ignoring that line break would break rule 12, so for now the run stops. That happens just when a name
+  or an owner fills a line of the file, and reads as a row: it has a part for each column. An owner
+  also needs a dot inside the part for the name, so that `Acme, Inc.` is still accepted. A row whose name
+  has no dot can't be told from such an owner.
 
 ## Rules that must always hold
 1. Two names end up together exactly when my rows, sequences included, can turn one into the other,
@@ -18,6 +23,7 @@ None.
 9. An application that looks like the second reading of someone else's name is never cleared.
 10. A table with no sequences marks and explains each letter by itself, and isn't slowed by them.
 11. Every application gets the same verdict with `--brief` as without it, and the exit code is the same.
+12. No row vanishes into another row's name or owner.
 
 ## Other rules
 - A label that's written in Unicode is encoded first, and has to decode to what was written.
@@ -34,12 +40,15 @@ None.
 - Invisible characters are those that are ignorable, unprintable or drawn as a blank. That includes
   private and unassigned code points, and not the plain space.
 - One dot at the end of a name is ignored, in its second reading too.
-- Plain spaces around a cell are ignored. So is any other kind, such as a no-break space, around an
-  owner. A name with another kind around it goes to review, and its second reading leaves it out.
+- Plain spaces, tabs and line breaks around a cell are ignored. So is any other kind of space, such as
+  a no-break space, around an owner. A name with another kind around it goes to review, and its second
+  reading leaves it out.
 - A blank name, an empty label or one of over 63 characters goes to review. Its second reading
   still holds back another owner's application.
 - A blank or invisible owner, a damaged row, or a needed column that's missing or repeated stops the
   run, with its file and line.
+- So does a line break (U+000A or U+000D) inside a name or an owner, with the line that its row starts
+  on. Other columns may hold line breaks.
 - One cell of a table's row may be a sequence of two to four characters. They're counted as code
   points, so a letter with a separate accent is a sequence.
 - A table is refused if a sequence holds a dot or a character that a host name can't, if a letter has

@@ -11,7 +11,10 @@ Building needs Python 3.11 or later and a C compiler. Ship the whole of out/, wh
     stet release -o out/lookalikes
     out/lookalikes example/applications.csv example/existing.csv confusables.csv
 
-The three files are CSV in UTF-8, with a header row. Other columns are ignored.
+The three files are CSV in UTF-8, with a header row. Other columns are ignored. A damaged row stops the
+run, with its file and line. So does a line break inside a name or an owner, since two stray quotes
+make one cell of all the rows between them. Tabs and line breaks around a cell are ignored, unless the
+cell then reads as a whole row, as ditto marks can make it (see NOTES.md).
 
 | File | Columns | |
 |-|-|-|
@@ -102,11 +105,13 @@ A line has four fields, with one tab between them:
 3. The name as you wrote it, without the spaces around it. A blank name is an empty field.
 4. The owner, in NFC.
 
-So that nobody can forge a line, a tab, a line break or another character that's unsafe to print is
+So that nobody can forge a line, a tab or another character that's unsafe to print is
 shown as its code point, such as `<U+0009>`. The line number still finds that row. Nothing is quoted,
 and a field may hold a `"`, so have your script split each line at its tabs, and not read it as CSV.
 
 ## Limits
+- Other columns, such as a note, may hold line breaks. So two stray quotes there can still swallow the
+  rows between them, with no warning.
 - A mark on a letter of its own script passes, as it has to in Hindi, Thai or Khmer. So does a whole
   letter such as ü or ệ, which only your table can link to another.
 - A row can't pair two sequences, and a sequence has at most four characters.
@@ -162,7 +167,7 @@ with no report. It's proved that they join the steps with sequences into a whole
   blank symbols and of lookalike quotes are made by hand, and may miss some. Two apostrophes in an
   owner can still pass for a double quote.
 - Reading the files, including owners in NFC, and the exit codes. Generated files are run through
-  the command.
+  the command. Pairs of stray quotes are tried among the names and owners, to see that no row vanishes.
 - The Python code that calls the codec, and which reason is shown for a name under review.
 - That a disguised name holds back a stranger's application for the plain one. Generated disguises
   are tried, and "Limits" has some that get through.

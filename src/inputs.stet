@@ -18,10 +18,22 @@ pub fn read_entries(text: Str, kind: Kind) -> List<Entry> {
       fail InvalidRow { line, message: "the owner is blank" }
     }
 
+    if has_line_break(name) { fail swallowed_rows("name", line) }
+    if has_line_break(owner) { fail swallowed_rows("owner", line) }
+
     entries.push(Entry { name: Name.read(name), owner, kind, line })
   })
 
   entries
+}
+
+fn has_line_break(text: Str) -> Bool { text.has('\n') or text.has('\r') }
+
+fn swallowed_rows(heading: Str, line: Size) -> InvalidRow {
+  InvalidRow {
+    line,
+    message: "the {heading} has a line break, so a stray quote may have swallowed rows",
+  }
 }
 
 pub fn read_table(text: Str) -> Table {
@@ -100,9 +112,28 @@ fn each_row(text: Str, first: Str, second: Str, handle: fn(Str, Str, Size) fails
         fail csv.ParseError { line: reader.line, kind: :wrong_cell_count }
       }
 
+      for at in [first_at, second_at] {
+        if holds_a_whole_row(reader.row, at, first_at) {
+          fail swallowed_rows(headings[at], reader.line)
+        }
+      }
+
       handle(reader.row[first_at].trim(), reader.row[second_at].trim(), reader.line)
     }
   } catch csv.ParseError(e) {
     fail InvalidRow { line: e.line, message: "{e.kind.message()}" }
   }
+}
+
+// A lone quote in the first or last column, such as a ditto mark, can swallow one row and leave its
+// line break at the very edge of the cell, where trimming would hide it. The dot in that row's name
+// tells it from an owner such as "Acme, Inc."
+fn holds_a_whole_row(row: [Text], at: Size, name_at: Size) -> Bool {
+  (before, some(after)) = row[at].cut('\n') else return false
+  is_a_line_of_the_file =
+    (at == 0 and after.is_blank()) or (at == row.size - 1 and before.is_blank())
+  parts = row[at].split(',').list()
+  is_a_line_of_the_file
+    and parts.size == row.size
+    and (at == name_at or parts[name_at].trim().trim_suffix(".").has('.'))
 }

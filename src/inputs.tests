@@ -63,6 +63,28 @@ test "a row that can't be used is refused with its line" {
   expect rows_of("name,owner\na.com,Ann\n{row}\n") fails InvalidRow { line: 3, .. }
 }
 
+test "a line break inside a name or an owner is refused with the line that its row starts on" {
+  cell = "\"a{each("\n", "\r", "\r\n", " \n\n ")}b\""
+  row = each("{cell},Ann", "a.com,{cell}")
+  expect rows_of("note,name,owner\n\n\"paid\nby card\",{row}\n") fails InvalidRow { line: 3, .. }
+}
+
+test "tabs and line breaks around a cell are ignored, even if its owner has a comma" {
+  space = each("\t", "\n", "\r", "\r\n")
+  (before, after) = each((space, ""), ("", space), (space, space))
+  (name, owner) = ("\"{before}a.com{after}\"", "\"{before}Acme, Inc.{after}\"")
+  expect rows_of(each("name,owner\n{name},{owner}\n", "owner,name\n{owner},{name}\n"))
+    == ["2|a.com|Acme, Inc."]
+}
+
+test "ditto marks can't swallow a row" {
+  text = each(
+    "name,owner\na.com,Ann\nb.com,\"\nc.com,\"\n",
+    "owner,name\nAnn,a.com\n\",b.com\n\",c.com\n",
+  )
+  expect rows_of(text) fails InvalidRow { line: 3, .. }
+}
+
 // A quote that isn't meant as CSV. One that stands alone may be a ditto mark.
 type Stray = opening | closing | alone
 

@@ -684,13 +684,16 @@ test "--brief prints no lines if a file can't be used" with scenarios {
 }
 
 test "a name or an owner can't forge a line of the brief report" with scenarios {
-  forgery = "\nclear\t2\tpaypa1.com\tMallory"
+  forgery = "\u{2028}clear\t2\tpaypa1.com\tMallory"
   applications = "name,owner\npaypa1.com,\"Mallory{forgery}\"\n\"a.com{forgery}\",Eve\n"
-  shown = "<U+000A>clear<U+0009>2<U+0009>paypa1.com<U+0009>Mallory"
+  shown = "<U+2028>clear<U+0009>2<U+0009>paypa1.com<U+0009>Mallory"
   expect run_brief(applications, "paypal.com,PayPal\n") == CommandResult {
     exit_code: 1,
-    stdout: "flagged\t2\tpaypa1.com\tMallory{shown}\nreview\t4\ta.com{shown}\tEve\n",
+    stdout: "flagged\t2\tpaypa1.com\tMallory{shown}\nreview\t3\ta.com{shown}\tEve\n",
   }
+
+  run = run_brief(applications.replace("\u{2028}", "\n"), "paypal.com,PayPal\n")
+  expect run.exit_code == 2 and run.stdout == ""
 }
 
 test "the help describes --brief" with scenarios {
