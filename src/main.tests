@@ -737,3 +737,17 @@ test "two stray quotes can't swallow an application" with scenarios {
     "new: line 2: the name has a line break, so a stray quote may have swallowed rows",
   )
 }
+
+test "a table row that would protect nothing gives its line, and no report" with scenarios {
+  (row, reason) = each(
+    ("u,U+00B5", "today's normalizing (NFKC) would change U+00B5 to U+03BC"),
+    ("e,U+0435 U+0308", "today's normalizing (NFKC) would change U+0435 U+0308 to U+0451"),
+    ("a,?", "U+003F doesn't belong in a host name"),
+  )
+  expect_refusal(
+    "name,owner\nxn--ber-wyc.com,Mallory\nёbay.com,Mallory\npаypal.com,Mallory\n",
+    "name,owner\nuber.com,Uber\nebay.com,eBay\npaypal.com,PayPal\n",
+    "{digits_table}{row}\n",
+    "table: line 4: {reason}",
+  )
+}
