@@ -5,7 +5,7 @@ import unicode
 import ./confusables { Cell, Fault, Link, Table }
 import ./display
 import ./groups { Entry, Kind }
-import ./letters { is_visible }
+import ./letters { is_unfit, is_visible, small }
 import ./names { Name }
 
 pub data InvalidRow { line: Size, message: Text }
@@ -37,6 +37,12 @@ fn swallowed_rows(heading: Str, line: Size) -> InvalidRow {
 }
 
 pub fn read_table(text: Str) -> Table {
+  claim if succeeds {
+    every link in result.links {
+      could_be_in_a_name(link.left) and could_be_in_a_name(link.right)
+    }
+  }
+
   var links = List<Link>()
   each_row(text, "letter", "lookalike", (left_cell, right_cell, line) => {
     (left, right) = (read_cell(left_cell, line), read_cell(right_cell, line))
@@ -50,6 +56,18 @@ pub fn read_table(text: Str) -> Table {
   Table(links) catch fault {
     fail InvalidRow { line: fault.link.line, message: fault_words(fault) }
   }
+}
+
+// A name that passes is normalized, and has nothing unfit but its dots. `Table.new` sees to the
+// unfit characters of a sequence.
+spec fn could_be_in_a_name(cell: Cell) -> Bool {
+  normalized(cell) == cell
+    and normalized(cell.map(small)) == cell.map(small)
+    and (cell.size > 1 or cell[0] == '.' or not is_unfit(cell[0]))
+}
+
+fn normalized(characters: [Char]) -> List<Char> {
+  unicode.nfkc(Text.from_chars(characters)).char_list()
 }
 
 fn fault_words(fault: Fault) -> Text {
