@@ -51,6 +51,9 @@
   on. Other columns may hold line breaks.
 - One cell of a table's row may be a sequence of two to four characters. They're counted as code
   points, so a letter with a separate accent is a sequence.
+- A table's row is damaged if NFKC would change a cell, as it's written or in the small letters that it
+  stands for. The message gives the code points that it would become. Failing that, so is a cell that's
+  one character that a host name can't hold, other than a dot.
 - A table is refused if a sequence holds a dot or a character that a host name can't, if a letter has
   two sequences that single-letter rows don't link letter for letter, or if a letter inside a sequence
   has one itself. A letter has the sequences of all that single-letter rows link it to.

@@ -27,6 +27,10 @@ is complete.** Each row works both ways, and a capital stands for its small lett
 anywhere in a name and any number of times, so `d,cl` and `l,1` link d to c1, and `w,vv` links vw to wv.
 
 A table is refused, with the lines of one fault, if:
+- Today's normalizing (NFKC) would change a cell, as with the micro sign, or ё written as
+  `U+0435 U+0308`. Such a row would protect nothing, so you're given the code points that it would become.
+- A cell is one character that a host name can't hold, such as the `?` that saving in the wrong encoding
+  leaves. A lone dot is allowed.
 - A sequence holds a dot, or a character that doesn't belong in a host name.
 - A letter has two sequences that single-letter rows don't link letter for letter. `m,rn` with `m,nn`
   is refused, but `d,cl` with `d,c1` and `l,1` is fine.
@@ -114,6 +118,8 @@ and a field may hold a `"`, so have your script split each line at its tabs, and
   rows between them, with no warning.
 - A mark on a letter of its own script passes, as it has to in Hindi, Thai or Khmer. So does a whole
   letter such as ü or ệ, which only your table can link to another.
+- A slip such as `a,0430`, with no `U+`, can't be told from a real sequence. It's accepted, and doesn't
+  protect the letter that you meant.
 - A row can't pair two sequences, and a sequence has at most four characters.
 - A second reading doesn't go through the codec again. So `straße<U+202E>.de` doesn't hold back a
   stranger's strasse.de, nor `xn--bcher-kva<U+2064>.de` their bücher.de. Such an odd name comes to you
@@ -130,7 +136,9 @@ The proofs cover the decisions: the groups, the verdicts and what goes in bracke
 files and printing those decisions are only tested. Two names are *linked* if your table's rows,
 sequences included, can turn one into the other.
 
-- Once its rows are read, a table is refused exactly when a sequence has one of the three faults above.
+- No accepted table has a cell with either of the first two faults above. Once a cell's characters are
+  read, it's refused for those and for nothing else.
+- Once its rows are read, a table is refused exactly when a sequence has one of the other three faults.
 - Every name is in a group, with all the names that it's linked to and no others.
 - A name *passes* only if the codec gave back every one of its labels, apart from letter case, and no
   decoded label has a stray mark, a character that a host name can't hold, or anything that NFKC

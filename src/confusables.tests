@@ -65,7 +65,7 @@ test "a sequence can't hold a dot, or a character that a host name can't" {
   unfit = each('.', ' ', '_', '\u{2064}', '\u{a0}')
   expect Table(links_of([each("m,r{unfit}", "{unfit}rn,m")])) fails Fault { reason: :unfit(_), .. }
 
-  // A letter that's alone in its cell may still be anything.
+  // It's inputs.stet that checks a letter that's alone in its cell.
   expect look_alike(["{unfit},rn"], "{unfit}", "rn")
 }
 

@@ -5,6 +5,8 @@ import ./letters { is_mark, is_unfit, is_visible }
 
 pub fn code_point(letter: Char) -> Text { "U+{Int(letter).hex(4).upper_ascii()}" }
 
+pub fn code_points(characters: [Char]) -> Text { characters.map(code_point).join(" ") }
+
 pub fn letter(character: Char) -> Text { name([character]) }
 
 // What could be taken for the quotes around an owner, or for the start of an escape.

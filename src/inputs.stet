@@ -45,6 +45,10 @@ pub fn read_table(text: Str) -> Table {
 
   var links = List<Link>()
   each_row(text, "letter", "lookalike", (left_cell, right_cell, line) => {
+    invariant every link in links {
+      could_be_in_a_name(link.left) and could_be_in_a_name(link.right)
+    }
+
     (left, right) = (read_cell(left_cell, line), read_cell(right_cell, line))
     if left.size > 1 and right.size > 1 {
       fail InvalidRow { line, message: "only one cell of a row can be a sequence" }
@@ -88,11 +92,31 @@ fn sequence_on_its_line(link: Link) -> Text {
   "the sequence {display.name(link.lookalike())} on line {link.line}"
 }
 
-fn read_cell(cell: Str, line: Size) -> Cell {
-  parse_cell(cell) else fail InvalidRow {
+fn read_cell(text: Str, line: Size) -> Cell {
+  claim succeeds == (parse_cell(text) is some(parsed) and could_be_in_a_name(parsed))
+  claim if succeeds { could_be_in_a_name(result) }
+
+  cell = parse_cell(text) else fail InvalidRow {
     line,
     message: "each cell has to be one to four characters, or code points such as U+0072 U+006E",
   }
+
+  // A capital stands for its small letter, which may join an accent that the capital doesn't.
+  refuse_unnormalized(cell, line)
+  refuse_unnormalized(cell.map(small), line)
+  if cell is [only] and only != '.' and is_unfit(only) {
+    fail InvalidRow { line, message: "{display.code_point(only)} doesn't belong in a host name" }
+  }
+
+  cell
+}
+
+fn refuse_unnormalized(cell: [Char], line: Size) {
+  read_as = normalized(cell)
+  if read_as == cell { return }
+
+  (from, to) = (display.code_points(cell), display.code_points(read_as))
+  fail InvalidRow { line, message: "today's normalizing (NFKC) would change {from} to {to}" }
 }
 
 fn parse_cell(cell: Str) -> Cell? {

@@ -176,6 +176,30 @@ expect refusal_of("m,U+72 U+202E")
 expect refusal_of("n,ri\nm,rn")
   == "line 3: the sequence rn has n, which itself has the sequence ri on line 2"
 
+test "either cell is refused if normalizing would change it, with what it would become" {
+  (cell, change) = each(
+    ("\u{b5}", "U+00B5 to U+03BC"),
+    ("ﬁ", "U+FB01 to U+0066 U+0069"),
+    ("U+212A", "U+212A to U+004B"),
+    ("rｎ", "U+0072 U+FF4E to U+0072 U+006E"),
+    ("U+00A0", "U+00A0 to U+0020"),
+    ("J\u{30c}", "U+006A U+030C to U+01F0"),  // Only the small letter joins this accent.
+  )
+  expect refusal_of("l,1\n{each("m,{cell}", "{cell},m")}")
+    == "line 3: today's normalizing (NFKC) would change {change}"
+}
+
+test "either cell is refused if it's one character that a host name can't hold" {
+  cell = each("U+003F", "U+005F", "U+0020", "U+000A", "U+00AD", "U+2800", "U+10FFFF")
+  expect refusal_of(each("a,{cell}", "{cell},a", "{cell},rn"))
+    == "line 2: {cell} doesn't belong in a host name"
+}
+
+test "a lone dot is allowed, as are a hyphen, a mark and a letter that only the codec changes" {
+  cell = each(".", "U+002E", "-", "U+0308", "ß", "ς", "I", "U+03BC", "U+0451")
+  expect refusal_of(each("a,{cell}", "{cell},a")) == "accepted"
+}
+
 test "the starter table catches well-known lookalikes, and keeps plain letters apart" {
   starter = read_table(starter_table)
   (real, fake) = each(
