@@ -751,3 +751,42 @@ test "a table row that would protect nothing gives its line, and no report" with
     "table: line 4: {reason}",
   )
 }
+
+test "two owners' names under review are tied together by their second readings" with scenarios {
+  applications = "gr0ssstraße.de,Mallory\ngroßstrasse.de,Stadtplan\nmaßstraße.de,Jo\n"
+  expect_report(applications, "großstraße.de,Stadtplan\nmassstraße.de,Jo\n", 1, """
+    Compared 3 applications and 2 existing names. Of the applications:
+          0 FLAGGED: could pass for someone else's name
+          3 NEEDS REVIEW: not cleared, and not accused
+          0 clear: only resembles its owner's names
+          0 clear: resembles no other name
+
+    == Needs review ==
+    These names couldn't be confirmed, which is no sign of fraud. The codec follows the naming rules
+    of 2003, so it fails some names that are valid today.
+
+      gr0ssstraße.de
+        application on line 2, owner "Mallory"
+        label "gr0ssstraße" came back from the codec as "gr0ssstrasse"
+        read another way, looks like another reading of großstraße.de (existing name on line 2, owner "Stadtplan")
+
+      großstrasse.de
+        application on line 3, owner "Stadtplan"
+        label "großstrasse" came back from the codec as "grossstrasse"
+        read another way, looks like another reading of gr0ssstraße.de (application on line 2, owner "Mallory")
+
+      maßstraße.de
+        application on line 4, owner "Jo"
+        label "maßstraße" came back from the codec as "massstrasse"
+
+      großstraße.de
+        existing name on line 2, owner "Stadtplan"
+        label "großstraße" came back from the codec as "grossstrasse"
+        read another way, looks like another reading of gr0ssstraße.de (application on line 2, owner "Mallory")
+
+      massstraße.de
+        existing name on line 3, owner "Jo"
+        label "massstraße" came back from the codec as "massstrasse"
+
+    """)
+}
