@@ -24,6 +24,8 @@
 10. A table with no sequences marks and explains each letter by itself, and isn't slowed by them.
 11. Every application gets the same verdict with `--brief` as without it, and the exit code is the same.
 12. No row vanishes into another row's name or owner.
+13. A name under review whose second reading looks like that of someone else's name always leads me to
+    another owner's name.
 
 ## Other rules
 - A label that's written in Unicode is encoded first, and has to decode to what was written.
@@ -37,6 +39,10 @@
 - A name under review has a second reading. It starts from the codec's reading, which may be the name
   itself. It then leaves out invisible characters, normalizes by NFKC, leaves out stray marks and
   takes small letters, in that order. It never forms a group, and flags nobody.
+- An entry under "Needs review" ends with the first name of another owner whose second reading is the
+  same as its own, or linked to it. Existing names come first, in file order, and only second readings
+  that differ from their own names count. If the entry already points to that name or to its group,
+  the line is left out, and no later name takes its place.
 - Invisible characters are those that are ignorable, unprintable or drawn as a blank. That includes
   private and unassigned code points, and not the plain space.
 - One dot at the end of a name is ignored, in its second reading too.

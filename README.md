@@ -89,6 +89,14 @@ Each of those names is still grouped by its own letters. It also has a second re
 codec's with no invisible characters, styled letters or stray marks. Someone else's application that
 looks like that reading goes to review, as strasse.de does for straße.de. NOTES.md has the exact rules.
 
+If two owners' names are both under review, and their second readings look alike, each entry ends with
+the first such name of another owner, unless it already points to that name or to its group:
+
+      grossstraße.de
+        application on line 2, owner "Mallory"
+        label "grossstraße" came back from the codec as "grossstrasse"
+        read another way, looks like another reading of großstraße.de (existing name on line 2, owner "Stadtplan")
+
 Comparing 50,000 applications with a million names takes about 20 seconds and 1 GB of memory.
 
 ## The brief report
@@ -150,6 +158,8 @@ sequences included, can turn one into the other.
 - An application is cleared exactly when it passes, and is linked neither to another owner's name nor
   to the second reading of one. Working out the letters and the second reading of a name that
   doesn't pass is only tested.
+- The search for another owner's name whose second reading looks like a given one finds such a name
+  whenever there is one. That it's the first, and that the entry then leads you to it, is only tested.
 - A group's names are cut into pieces wherever the parts before the cut are linked in all of them,
   and nowhere else. Every letter is in one piece, and a piece is chosen for brackets exactly when two
   of the names differ in it.

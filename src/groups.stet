@@ -84,7 +84,7 @@ fn group_by_own_shape(entries: [Entry], confusables: Table) -> Map<Shape, List<E
   by_shape
 }
 
-spec fn is_read_as(entry: Entry, shape: Shape, confusables: Table) -> Bool {
+pub spec fn is_read_as(entry: Entry, shape: Shape, confusables: Table) -> Bool {
   entry.name.second_reading is some(reading) and confusables.shape_of(reading) == shape
 }
 

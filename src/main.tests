@@ -263,16 +263,19 @@ test "a name with a styled letter is shown how it's read, and what it could pass
         application on line 2, owner "Mallory"
         label "ᵖaypal" is read as "paypal" by today's rules
         read another way, looks like paypal.com (existing name on line 2, owner "PayPal")
+        read another way, looks like another reading of ᵖaypa1\u{17d2}.com (application on line 4, owner "Eve")
 
       🄿aypal.com
         application on line 3, owner "Mallory", written xn--aypal-c463d.com
         label "xn--aypal-c463d" is read as "paypal" by today's rules
         read another way, looks like paypal.com (existing name on line 2, owner "PayPal")
+        read another way, looks like another reading of ᵖaypa1\u{17d2}.com (application on line 4, owner "Eve")
 
       ᵖaypa1\u{17d2}.com
         application on line 4, owner "Eve"
         label "ᵖaypa1\u{17d2}" is read as "paypa1\u{17d2}" by today's rules
         read another way, looks like paypal.com (existing name on line 2, owner "PayPal")
+        read another way, looks like another reading of ᵖaypal.com (application on line 2, owner "Mallory")
 
     """)
 }

@@ -5,6 +5,7 @@ import ./groups { Entry, Group, Kind, Standing, Verdict }
 import ./letters { small }
 import ./names { Problem }
 import ./pieces { CutName }
+import ./readings { SecondReadings }
 
 table verdict_words(verdict: Verdict) -> Str {
   :flagged        => "FLAGGED: could pass for someone else's name"
@@ -192,6 +193,9 @@ fn review_section(groups: [Group], confusables: Table) -> Text {
   var positions = Map<Shape, Size>()
   for position, group in groups { positions[group.shape] = position }
 
+  existing_first = doubtful.sorted_by(entry => entry.kind != :existing)
+  second_readings = SecondReadings(existing_first, confusables)
+
   var body = "{review_advice}\n"
   for entry in doubtful {
     body.add("\n  {display.name(entry.name.letters)}\n    {origin(entry)}\n")
@@ -201,16 +205,25 @@ fn review_section(groups: [Group], confusables: Table) -> Text {
 
     own_group = groups[positions[confusables.shape(entry.name.letters)]]
     if own_group.members.size > 1 { body.add("    is in the {group_title(own_group)}\n") }
-    if own_group.rival_namesake(entry) is some(other) {
+    namesake = own_group.rival_namesake(entry)
+    if namesake is some(other) {
       body.add("    looks like another reading of {reference(other)}\n")
     }
 
     // A reader, or software that follows other rules, could take the name for this one.
     second_reading = entry.name.second_reading else continue
     second_shape = confusables.shape(second_reading)
-    if second_shape == own_group.shape { continue }
-    position = positions.get(second_shape) else continue
-    body.add("    read another way, looks like {group_reference(groups[position])}\n")
+    if second_shape != own_group.shape and positions.get(second_shape) is some(position) {
+      body.add("    read another way, looks like {group_reference(groups[position])}\n")
+    }
+
+    rival = second_readings.rival(second_shape, entry.owner) else continue
+    is_pointed_to = rival.own_shape == own_group.shape
+      or rival.own_shape == second_shape
+      or (namesake is some(other) and place(other) == place(rival.entry))
+    if not is_pointed_to {
+      body.add("    read another way, looks like another reading of {reference(rival.entry)}\n")
+    }
   }
 
   section("Needs review", body)

@@ -130,6 +130,19 @@ test "a sound application under review is shown the name that put it there" {
   expect not report.contains("== Applications with no lookalike ==")
 }
 
+test "a very long row whose second reading is like another's is referred to by its line" {
+  report = report_of([applied("ßss.de", "Bob"), existing("ssß.de", "M".repeat(1000))])
+  expect report.contains(
+    "\n    read another way, looks like another reading of the existing name on line 2\n\n"
+  )
+}
+
+test "an entry that already leads to the first name that's read alike isn't shown the next" {
+  report = report_of([applied("ßl.de", "Ann"), applied("ß1.de", "Bob"), applied("ｓsl.de", "Cy")])
+  expect report.count("looks like another reading of") == 1
+  expect report.ends_with("another reading of ßl.de (application on line 1, owner \"Ann\")\n")
+}
+
 test "an existing name that fails the round trip is listed for review" {
   expect report_of([existing("a..com", "Ann")]).contains("owner \"Ann\"\n    label \"\" is empty\n")
 }
