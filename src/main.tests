@@ -793,3 +793,70 @@ test "two owners' names under review are tied together by their second readings"
 
     """)
 }
+
+test "names that can't be registered go to review, in either file" with scenarios {
+  long = "bücher.".repeat(18) + "de"
+  applications = "-paypal.com,Mallory\nxn--bcher--3ya.de,Eve\n{long},Kim\npay-pal.com,Ann\n"
+  expect_report(applications, "paypal.com,PayPal\nshop-.com,Bob\n", 1, """
+    Compared 4 applications and 2 existing names. Of the applications:
+          0 FLAGGED: could pass for someone else's name
+          3 NEEDS REVIEW: not cleared, and not accused
+          0 clear: only resembles its owner's names
+          1 clear: resembles no other name
+
+    == Needs review ==
+    These names couldn't be confirmed, which is no sign of fraud. The codec follows the naming rules
+    of 2003, so it fails some names that are valid today.
+
+      -paypal.com
+        application on line 2, owner "Mallory"
+        label "-paypal" begins or ends with a hyphen
+
+      bücher-.de
+        application on line 3, owner "Eve", written xn--bcher--3ya.de
+        label "xn--bcher--3ya" begins or ends with a hyphen
+
+      {long}
+        application on line 4, owner "Kim"
+        the whole name is longer than DNS allows
+
+      shop-.com
+        existing name on line 3, owner "Bob"
+        label "shop-" begins or ends with a hyphen
+
+    == Applications with no lookalike ==
+      pay-pal.com
+        application on line 5, owner "Ann"
+
+    """)
+}
+
+test "a name of 254 characters is held, in files that come close to each refusal" with scenarios {
+  longest = "{"a".repeat(63)}.".repeat(3) + "a".repeat(57) + ".com."
+  too_long = "{"b".repeat(63)}.".repeat(3) + "b".repeat(58) + ".com"
+  scenarios.run(main, autostart: false, () => {
+    write_file(
+      "new",
+      """
+        name,owner,note
+        "ma11.com\n","Mall Ltd\n","paid\nby card"
+        xn--ber-wyc.com\t,Mallory,
+        {longest},Ann,
+        {too_long},Bob,
+
+        """,
+    )
+    write_file("old", "name,owner\nmall.com,Mall Ltd\nuber.com,Uber\n")
+    write_file("table", "{digits_table}u,U+03BC\n.,U+A4F8\nß,β\n")
+    expect run_command("--brief new old table") == CommandResult {
+      exit_code: 1,
+      stdout: """
+        clear\t2\tma11.com\tMall Ltd
+        flagged\t6\txn--ber-wyc.com\tMallory
+        clear\t7\t{longest}\tAnn
+        review\t8\t{too_long}\tBob
+
+        """,
+    }
+  })
+}
