@@ -53,6 +53,15 @@ pub fn Name.read(written: Str) -> Name {
     }
   }
 
+  // A name with no doubts fits in DNS, once it's encoded.
+  claim if result.doubts.is_empty() {
+    any lengths: List<Size> {
+      lengths.size == parts.size
+        and every at in 0..parts.size { passed_with_length(parts[at].lower_ascii(), lengths[at]) }
+        and lengths.sum() + parts.size - 1 <= 253
+    }
+  }
+
   // A name that passed has no second reading, which could hold back someone else's application.
   claim if result.doubts.is_empty() { result.second_reading is none }
 
@@ -166,6 +175,16 @@ spec fn passed_as(label: [u8], text: Str) -> Bool {
   }
 }
 
+// The same, where that answer encoded the label in `length` characters.
+spec fn passed_with_length(label: [u8], length: Int) -> Bool {
+  any Idna.round_trip(asked) returned answer {
+    asked.bytes == label
+      and is_sound(asked, answer)
+      and answer is :completed(_, encoded)
+      and encoded.size == length
+  }
+}
+
 // Whether no host name could have a label of this length, or the codec gave a bad answer for it.
 spec fn failed(label: [u8]) -> Bool {
   label.is_empty()
@@ -181,6 +200,8 @@ spec fn is_sound(label: Str, answer: RoundTrip) -> Bool {
     and not decoded.char_list().any(is_unfit)
     and unicode.nfkc(decoded) == decoded
     and every at in 0..decoded.char_list().size { not is_stray_mark(decoded.char_list(), at) }
+    and decoded.char_list().first() != '-'
+    and decoded.char_list().last() != '-'
 }
 
 // Whether the codec returned the label in the form that it was written in, apart from letter case.
