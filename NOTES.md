@@ -35,7 +35,10 @@
   decoded label that isn't a mark. A mark of no one script, such as U+0307 or an Arabic vowel sign, is
   always stray, and so is one that begins a label. The report names a label's first.
 - A label gets one reason for review. Its length and the round trip come first, then a character that
-  a host name can't hold, then today's normalizing, and then a stray mark.
+  a host name can't hold, then today's normalizing, then a stray mark, and last a hyphen at either end
+  of the decoded label.
+- If every label passes, a name still goes to review if it has over 253 characters once it's encoded,
+  not counting a final dot.
 - A name under review has a second reading. It starts from the codec's reading, which may be the name
   itself. It then leaves out invisible characters, normalizes by NFKC, leaves out stray marks and
   takes small letters, in that order. It never forms a group, and flags nobody.

@@ -85,6 +85,9 @@ hold, if today's normalizing (NFKC) would change it, as with ᵖaypal.com, or if
         label "paypal្" has U+17D2, a mark that doesn't belong to its letter
         read another way, looks like paypal.com (existing name on line 2, owner "PayPal")
 
+So does a name that can't be registered, because a decoded label begins or ends with a hyphen, or
+because the encoded name has over 253 characters, not counting a final dot.
+
 Each of those names is still grouped by its own letters. It also has a second reading, which is the
 codec's with no invisible characters, styled letters or stray marks. Someone else's application that
 looks like that reading goes to review, as strasse.de does for straße.de. NOTES.md has the exact rules.
@@ -148,10 +151,11 @@ sequences included, can turn one into the other.
   read, it's refused for those and for nothing else.
 - Once its rows are read, a table is refused exactly when a sequence has one of the other three faults.
 - Every name is in a group, with all the names that it's linked to and no others.
-- A name *passes* only if the codec gave back every one of its labels, apart from letter case, and no
-  decoded label has a stray mark, a character that a host name can't hold, or anything that NFKC
-  would change. It's then compared by the letters that the codec decoded. A name only fails for one
-  of those reasons, or for a label that's empty or too long.
+- A name *passes* only if the codec gave back every one of its labels, apart from letter case, the
+  encoded name has at most 253 characters, and no decoded label has a stray mark, a hyphen at either
+  end, a character that a host name can't hold, or anything that NFKC would change. It's then compared
+  by the letters that the codec decoded. A name only fails for one of those reasons, or for a label
+  that's empty or too long.
 - A name that doesn't pass always gets "needs review".
 - An application is flagged exactly when it passes and is linked to another owner's name, in either
   file. It's then compared with such a name, never with its owner's own.

@@ -38,6 +38,14 @@ test "an existing name that fails the round trip is still protected" {
     == :flagged
 }
 
+test "a name that can't be registered is still grouped, and isn't flagged itself" {
+  (unsound, sound) = each(("-a.com", "一a.com"), ("rn.".repeat(100), "m.".repeat(100)))
+  entries = [applied(unsound, "Ann"), applied(sound, "Bob")]
+  groups = group_by_shape(entries, table_of(["-一", "m,rn"]))
+  expect verdict_of(entries[0], groups) == :needs_review
+  expect verdict_of(entries[1], groups) == :flagged
+}
+
 test "an application isn't cleared if the codec takes someone else's name for it" {
   decomposed = existing("bu\u{308}cher.nl", "Ann")
   expect last_verdict([decomposed, applied(each("bücher.nl", "bücher.n1"), "Bob")]) == :needs_review

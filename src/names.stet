@@ -4,7 +4,9 @@ import unicode
 import ./idna { Idna, RoundTrip }
 import ./letters { is_stray_mark, is_unfit, is_visible, small, stray_marks, without_case }
 
-const max_label_length = 63  // This is the limit of DNS.
+// These are the limits of DNS.
+const max_label_length = 63
+const max_name_length = 253
 
 // Why a label has to be reviewed by a person.
 pub type Problem =
@@ -15,8 +17,10 @@ pub type Problem =
   | unfit(character: Char)
   | unnormalized(read_as: List<Char>)
   | stray_mark(mark: Char)
+  | outer_hyphen
 
-pub data Doubt { label: Text, problem: Problem }
+// Why a name has to be reviewed.
+pub type Doubt = bad_label(label: Text, problem: Problem) | name_too_long
 
 // Only `Name.read` makes one, so no other module can skip the round trip or drop a doubt.
 pub type Name {
@@ -36,12 +40,20 @@ pub fn Name.read(written: Str) -> Name {
 
   // Every label that didn't pass has a doubt, however many labels there are.
   claim every label in parts {
-    passed(label.lower_ascii()) or any doubt in result.doubts { doubt.label == label }
+    passed(label.lower_ascii()) or any doubt in result.doubts { doubt.is_about(label) }
   }
 
-  // A name only has doubts about its own labels, and for a reason.
+  // A name only has doubts for a reason. Its length is only one if all its labels passed.
   claim every doubt in result.doubts {
-    parts.has(doubt.label) and failed(doubt.label.lower_ascii())
+    if doubt is :bad_label(label, _) { parts.has(label) and failed(label.lower_ascii()) }
+  }
+
+  claim if result.doubts.has(:name_too_long) {
+    any lengths: List<Size> {
+      lengths.size == parts.size
+        and every at in 0..parts.size { passed_with_length(parts[at].lower_ascii(), lengths[at]) }
+        and lengths.sum() + parts.size - 1 > 253
+    }
   }
 
   // The letters of a name with no doubts are those of all its labels, as the codec decoded them.
@@ -65,21 +77,33 @@ pub fn Name.read(written: Str) -> Name {
   // A name that passed has no second reading, which could hold back someone else's application.
   claim if result.doubts.is_empty() { result.second_reading is none }
 
-  var labels = List<Text>(), doubts = List<Doubt>()
+  var labels = List<Text>(), encoded_lengths = List<Size>(), doubts = List<Doubt>()
   for at, label in written.trim_suffix(".").split('.').list() {
-    invariant labels.size == at
+    invariant labels.size == at and encoded_lengths.size == at
     invariant if doubts.is_empty() {
       every done in 0..at { passed_as(parts[done].lower_ascii(), labels[done]) }
     }
 
+    invariant if doubts.is_empty() {
+      every done in 0..at {
+        passed_with_length(parts[done].lower_ascii(), encoded_lengths[done])
+      }
+    }
+
     invariant every done in parts[..at] {
-      passed(done.lower_ascii()) or any doubt in doubts { doubt.label == done }
+      passed(done.lower_ascii()) or any doubt in doubts { doubt.is_about(done) }
     }
 
     // The codec only knows "xn--" in small letters, and would pass "XN--…" without decoding it.
     reading = read_label(label.lower_ascii())
     labels.push(reading.text)
-    if reading.problem is some(problem) { doubts.push(Doubt { label, problem }) }
+    encoded_lengths.push(reading.encoded_length)
+    if reading.problem is some(problem) { doubts.push(:bad_label(label, problem)) }
+  }
+
+  dots = labels.size - 1
+  if doubts.is_empty() and encoded_lengths.sum() + dots > max_name_length {
+    doubts.push(:name_too_long)
   }
 
   decoded = letters_of(labels)
@@ -126,11 +150,13 @@ fn undisguised(name: [Char]) -> List<Char> {
   letters
 }
 
-data Reading { text: Text, problem: Problem? }
+// Only a label that survived the round trip has an encoded length.
+data Reading { text: Text, problem: Problem?, encoded_length: Size = 0 }
 
 fn read_label(label: Str) -> Reading {
   // A label only passes if the codec was asked about it, and gave it back.
   claim if result.problem is none { passed_as(label, result.text) } else { failed(label) }
+  claim if result.problem is none { passed_with_length(label, result.encoded_length) }
 
   if label.is_empty() { return Reading { text: label, problem: :empty } }
   if label.char_count() > max_label_length { return Reading { text: label, problem: :too_long } }
@@ -143,13 +169,14 @@ fn read_label(label: Str) -> Reading {
         return Reading { text: best_reading(label), problem: :changed(returned) }
       }
 
-      Reading { text: decoded, problem: missed_by_codec(decoded) }
+      Reading { text: decoded, problem: missed_by_codec(decoded), encoded_length: encoded.size }
     }
   }
 }
 
 // The codec passes any ASCII, any character that's newer than it is, and a mark on any letter. A
-// name that's disguised by one of those would match nothing, and so be cleared.
+// name that's disguised by one of those would match nothing, and so be cleared. It also passes a
+// hyphen at either end, which can't be registered.
 fn missed_by_codec(decoded: Str) -> Problem? {
   characters = decoded.char_list()
   if characters.first_where(is_unfit) is some(unfit) { return :unfit(unfit) }
@@ -157,7 +184,12 @@ fn missed_by_codec(decoded: Str) -> Problem? {
   normalized = unicode.nfkc(decoded)
   if normalized != decoded { return :unnormalized(without_case(normalized)) }
 
-  :stray_mark(characters[try stray_marks(characters).find(true)])
+  if stray_marks(characters).find(true) is some(at) { return :stray_mark(characters[at]) }
+  if characters.first() == '-' or characters.last() == '-' { :outer_hyphen } else { none }
+}
+
+spec fn Doubt.is_about(self, label: [u8]) -> Bool {
+  self is :bad_label(own, _) and own.bytes == label
 }
 
 // Whether the codec was asked about this label, and gave a good answer.

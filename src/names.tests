@@ -9,7 +9,16 @@ fn passes_as(written: Str, letters: Str) -> Bool {
   not name.needs_review() and text_of(name.letters) == letters
 }
 
-fn problems(written: Str) -> List<Problem> { Name.read(written).doubts.map(doubt => doubt.problem) }
+fn problems(written: Str) -> List<Problem> {
+  label_doubts(Name.read(written)).map(((_, problem)) => problem)
+}
+
+fn label_doubts(name: Name) -> List<(Text, Problem)> {
+  name.doubts.map(doubt => {
+    :bad_label(label, problem) = doubt else panic("each doubt is about a label")
+    (copy label, copy problem)
+  })
+}
 
 expect passes_as("PayPal.com", "paypal.com")
 expect passes_as("paypal.com.", "paypal.com")
@@ -61,10 +70,8 @@ test "a name that fails also has the codec's reading, if that's different" {
 }
 
 test "every label is checked" {
-  expect Name.read("ß.ok.Ｃom").doubts == [
-    Doubt { label: "ß", problem: :changed("ss") },
-    Doubt { label: "Ｃom", problem: :changed("com") },
-  ]
+  expect Name.read("ß.ok.Ｃom").doubts
+    == [:bad_label("ß", :changed("ss")), :bad_label("Ｃom", :changed("com"))]
 }
 
 test "an empty or a long label needs review" {
@@ -108,6 +115,7 @@ table Label | written: Str    | letters: Str | as_read: Str | passes: Bool {
   newer     | "xn--strae-oqa" | "straße"     | "strasse"    | false
   damaged   | "xn--9"         | "xn--9"      | "xn--9"      | false
   spaced    | "a b"           | "a b"        | "a b"        | false
+  dangling  | "Shop-"         | "shop-"      | "shop-"      | false
 }
 
 test "a name is read as the sum of its labels" (
@@ -115,12 +123,19 @@ test "a name is read as the sum of its labels" (
   rest: List<Label>,
   ends_in_dot: Bool,
 ) {
-  labels = [first] + rest
+  labels = [first] + each(rest, rest.filter(label => label.passes))
   name =
     Name.read(labels.map(label => label.written).join(".") + if ends_in_dot { "." } else { "" })
-  expect name.doubts.map(doubt => doubt.label[..])
-    == labels.filter(label => not label.passes).map(label => label.written)
-  expect name.needs_review() == labels.any(label => not label.passes)
+  failing = labels.filter(label => not label.passes).map(label => label.written)
+  is_too_long =
+    labels.map(label => label.written).join(".").replace("BÜCHER", "xn--bcher-kva").size > 253
+  if failing.is_empty() and is_too_long {
+    expect name.doubts == [:name_too_long]
+  } else {
+    expect label_doubts(name).map(((label, _)) => label[..]) == failing
+  }
+
+  expect name.needs_review() == (is_too_long or not failing.is_empty())
 
   letters = labels.map(label => label.letters).join(".").char_list()
   as_read = labels.map(label => label.as_read).join(".").char_list()
@@ -217,4 +232,27 @@ test "no invisible character is left in a second reading" {
   for invisible in characters_with("Default_Ignorable_Code_Point") + characters_with("Cf") {
     expect Name.read("pay{invisible}pal.com").second_reading == "paypal.com".char_list()
   }
+}
+
+test "a label that begins or ends with a hyphen, once it's decoded, needs review" {
+  written =
+    each("-paypal.com", "shop-.com", "a.-.com", "a.com-.", "-a-", "bücher-.de", "xn--bcher--3ya.de")
+  expect problems(written) == [:outer_hyphen]
+}
+
+expect passes_as("pay-pal.a--b.com", "pay-pal.a--b.com")
+
+test "a hyphen is the last of a label's reasons" {
+  expect problems("-ß") == [:changed("-ss")]
+  expect problems("-_") == [:unfit('_')]
+  expect problems("-ᵖ") == [:unnormalized("-p".char_list())]
+  expect problems("-l\u{17d2}") == [:stray_mark('\u{17d2}')]
+}
+
+test "a name may have 253 characters once it's encoded, not counting a final dot" {
+  start = each("bücher.", "xn--bcher-kva.", "abcdefghijklm.").repeat(18)  // This comes to 252.
+  dot = each("", ".")
+  expect Name.read("{start}d{dot}").doubts == []
+  expect Name.read("{start}de{dot}").doubts == [:name_too_long]
+  expect Name.read("{start}d-{dot}").doubts == [:bad_label("d-", :outer_hyphen)]
 }

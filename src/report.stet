@@ -3,7 +3,7 @@ import ./confusables { Shape, Step, Table }
 import ./display
 import ./groups { Entry, Group, Kind, Standing, Verdict }
 import ./letters { small }
-import ./names { Problem }
+import ./names { Doubt, Problem }
 import ./pieces { CutName }
 import ./readings { SecondReadings }
 
@@ -199,9 +199,7 @@ fn review_section(groups: [Group], confusables: Table) -> Text {
   var body = "{review_advice}\n"
   for entry in doubtful {
     body.add("\n  {display.name(entry.name.letters)}\n    {origin(entry)}\n")
-    for doubt in entry.name.doubts {
-      body.add("    label \"{display.written_name(doubt.label)}\" {problem_words(doubt.problem)}\n")
-    }
+    for doubt in entry.name.doubts { body.add("    {doubt_words(doubt)}\n") }
 
     own_group = groups[positions[confusables.shape(entry.name.letters)]]
     if own_group.members.size > 1 { body.add("    is in the {group_title(own_group)}\n") }
@@ -245,6 +243,13 @@ const review_advice = """
   of 2003, so it fails some names that are valid today.
   """
 
+fn doubt_words(doubt: Doubt) -> Text {
+  match doubt {
+    :bad_label(label, problem) => "label \"{display.written_name(label)}\" {problem_words(problem)}"
+    :name_too_long => "the whole name is longer than DNS allows"
+  }
+}
+
 fn problem_words(problem: Problem) -> Text {
   match problem {
     :empty => "is empty"
@@ -254,6 +259,7 @@ fn problem_words(problem: Problem) -> Text {
     :unfit(character) => "has {display.code_point(character)}, which doesn't belong in a host name"
     :unnormalized(read_as) => "is read as \"{display.name(read_as)}\" by today's rules"
     :stray_mark(mark) => "has {display.code_point(mark)}, a mark that doesn't belong to its letter"
+    :outer_hyphen => "begins or ends with a hyphen"
   }
 }
 
