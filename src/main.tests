@@ -860,3 +860,16 @@ test "a name of 254 characters is held, in files that come close to each refusal
     }
   })
 }
+
+test "a bad header after blank lines is reported on its own line" with scenarios {
+  no_names = "name,owner\n"
+  (applications, rows, message) = each(
+    (
+      "\n\nname,ownr\na.com,Kim\n",
+      digits_table,
+      "new: line 3: the first row has to name the columns name and owner",
+    ),
+    (no_names, "\n\nletter,letter,lookalike\n", "table: line 3: two columns have the same name"),
+  )
+  expect_refusal(applications, no_names, rows, message)
+}
