@@ -55,7 +55,9 @@ test "a file is read just when it has one column of names and one of owners" (
 }
 
 test "a file with no header is refused, so that its first name isn't lost" {
-  expect rows_of(each("", "a.com,Ann\n", "name\na.com\n")) fails InvalidRow { line: 1, .. }
+  expect rows_of(
+    each("", "\n\n", "\u{feff}\r\n", "a.com,Ann\n", "name\na.com\n")
+  ) fails InvalidRow { line: 1, .. }
 }
 
 test "a row that can't be used is refused with its line" {
@@ -229,4 +231,50 @@ test "an owner is read in NFC" {
 test "an owner is otherwise kept as it's written" {
   owner = each("MÜLLER", "Ｍüller", "Proﬁt²", "Mül\u{ad}ler", "N/A")
   expect rows_of("name,owner\na.com,{owner}\n") == ["2|a.com|{owner}"]
+}
+
+// Each way to spoil a file that would do both as names and as a table.
+table Flaw        | row: Str                             | is_header: Bool {
+  no_owners       | "note,name,ownr,letter,lookalike"    | true
+  no_letters      | "note,name,owner,leter,lookalike"    | true
+  names_twice     | "name,name,owner,letter,lookalike"   | true
+  letters_twice   | "letter,name,owner,letter,lookalike" | true
+  quote_in_header | "no\"te,name,owner,letter,lookalike" | true
+  short_row       | "\"x\ny\",a.com,Ann,l"               | false
+  unclosed_quote  | "x,a.com,Ann,l,\"1"                  | false
+  blank_owner     | "\"x\ny\",a.com,,l,1"                | false
+  broken_name     | "\"x\ny\",\"a\n.com\",Ann,l,1"       | false
+  empty_cell      | "\"x\ny\",a.com,Ann,l,"              | false
+  dead_cell       | "\"x\ny\",a.com,Ann,u,U+00B5"        | false
+  unfit_cell      | "\"x\ny\",a.com,Ann,a,?"             | false
+  two_sequences   | "\"x\ny\",a.com,Ann,rn,nn"           | false
+  nested_sequence | "\"x\ny\",a.com,Ann,m,mm"            | false
+}
+
+type Gap = Int where 0 <= it <= 3
+
+test "any refusal gives the line that the faulty row or header starts on" (
+  above_header: Gap,
+  between_rows: List<Gap>,
+  has_byte_order_mark: Bool,
+  has_crs: Bool,
+) {
+  flaw = each(Flaw.all)
+  var text = (if has_byte_order_mark { "\u{feff}" } else { "" }) + "\n".repeat(above_header)
+  if not flaw.is_header {
+    text.add("note,name,owner,letter,lookalike\n")
+    for gap in between_rows {
+      text.add("\"{"x\n".repeat(gap)}\",a.com,Ann,l,1\n{"\n".repeat(gap)}")
+    }
+  }
+
+  line = text.count("\n") + 1
+  text.add("{flaw.row}\nx,b.com,Bob,o,0\n")
+  expect line_of_refusal(if has_crs { text.replace("\n", "\r\n") } else { text }) == line
+}
+
+fn line_of_refusal(text: Str) -> Int? {
+  _ = read_entries(text, :existing) catch e { return e.line }
+  _ = read_table(text) catch e { return e.line }
+  none
 }
