@@ -26,6 +26,7 @@
 12. No row vanishes into another row's name or owner.
 13. A name under review whose second reading looks like that of someone else's name always leads me to
     another owner's name.
+14. The line number in a refusal is a line of the faulty row or header.
 
 ## Other rules
 - A label that's written in Unicode is encoded first, and has to decode to what was written.
@@ -58,6 +59,8 @@
   run, with its file and line.
 - So does a line break (U+000A or U+000D) inside a name or an owner, with the line that its row starts
   on. Other columns may hold line breaks.
+- A file's first row is its header, even below blank lines, and whatever it holds. A file with no rows
+  at all is refused on line 1.
 - One cell of a table's row may be a sequence of two to four characters. They're counted as code
   points, so a letter with a separate accent is a sequence.
 - A table's row is damaged if NFKC would change a cell, as it's written or in the small letters that it

@@ -184,7 +184,7 @@ with no report. It's proved that they join the steps with sequences into a whole
   short as it can be. Examples check the order of a longer piece's chain.
 - The brief report's text, and that each row gets just one line. It's compared with the slow model's
   on generated files.
-- Which fault and which lines a refused table is shown.
+- Which fault and which lines a refused file is shown.
 - Escaping names and owners, so that they can't forge or hide a part of the report. The lists of
   blank symbols and of lookalike quotes are made by hand, and may miss some. Two apostrophes in an
   owner can still pass for a double quote.

@@ -137,16 +137,16 @@ fn each_row(text: Str, first: Str, second: Str, handle: fn(Str, Str, Size) fails
   {
     // `csv.named_reader` would refuse a repeated heading even among the columns that we ignore.
     var reader = csv.reader(text, ',')
-    _ = reader.next()
+    header_line = if reader.next() { reader.line } else { 1 }
     headings = reader.row.map(cell => cell.trim().lower_ascii())
     (some(first_at), some(second_at)) = (headings.find(first), headings.find(second))
       else fail InvalidRow {
-        line: 1,
+        line: header_line,
         message: "the first row has to name the columns {first} and {second}",
       }
 
     if headings.count(heading => heading == first or heading == second) > 2 {
-      fail csv.ParseError { line: 1, kind: :duplicate_column }
+      fail csv.ParseError { line: header_line, kind: :duplicate_column }
     }
 
     while reader.next() {
