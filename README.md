@@ -100,7 +100,8 @@ the first such name of another owner, unless it already points to that name or t
         label "grossstraße" came back from the codec as "grossstrasse"
         read another way, looks like another reading of großstraße.de (existing name on line 2, owner "Stadtplan")
 
-Comparing 50,000 applications with a million names takes about 20 seconds and 1 GB of memory.
+Comparing 50,000 applications with a million names takes about 20 seconds and 1 GB of memory, if they're
+ASCII. Internationalized names take many times as long, much of it in Python's codec.
 
 ## The brief report
 With `--brief`, before or after the three files, there's one line for each application, in the order
@@ -127,6 +128,8 @@ and a field may hold a `"`, so have your script split each line at its tabs, and
 ## Limits
 - Other columns, such as a note, may hold line breaks. So two stray quotes there can still swallow the
   rows between them, with no warning.
+- Two ditto marks for owners can swallow one row if its name has no dot, since that can't be told from
+  an owner such as "Acme, Inc." with a line break around it.
 - A mark on a letter of its own script passes, as it has to in Hindi, Thai or Khmer. So does a whole
   letter such as ü or ệ, which only your table can link to another.
 - A slip such as `a,0430`, with no `U+`, can't be told from a real sequence. It's accepted, and doesn't
