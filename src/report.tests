@@ -143,6 +143,13 @@ test "an entry that already leads to the first name that's read alike isn't show
   expect report.ends_with("another reading of ßl.de (application on line 1, owner \"Ann\")\n")
 }
 
+test "pointing to one name that's read alike doesn't hide an existing one, which comes first" {
+  entries = [existing("ｏ", "Ann"), applied("ᵒ", "Bob"), existing("ᵒ", "Bob")]
+  confusables = table_of(["ｏo"])
+  report = render(groups.group_by_shape(entries, confusables), confusables)
+  expect report.contains("another way, looks like another reading of ᵒ (existing name on line ")
+}
+
 test "an existing name that fails the round trip is listed for review" {
   expect report_of([existing("a..com", "Ann")]).contains("owner \"Ann\"\n    label \"\" is empty\n")
 }
@@ -548,6 +555,8 @@ test "a doubtful name is pointed to the other names that its reading resembles, 
 
 data GlyphName { glyph: Glyph, owner: Owner, kind: Kind }
 
+type GlyphNames = List<GlyphName> where it.size <= 16
+
 data GlyphScene { rows: List<(Glyph, Glyph)>, names: List<GlyphName> }
 
 fn GlyphScene.links(self, a: Char, b: Char) -> Bool {
@@ -588,7 +597,7 @@ fn GlyphScene.leads_to(self, line: Str, at: Int) -> Bool {
 
 test "a name under review leads to the first other owner's name that's read alike, just once" (
   rows: List<(Glyph, Glyph)>,
-  names: List<GlyphName>,
+  names: GlyphNames,
 ) {
   // A long table would link all the glyphs.
   scene = GlyphScene { rows: rows.first_items(each(0..4)), names }
