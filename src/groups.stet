@@ -206,7 +206,7 @@ spec fn is_taken_for_a_rival(application: Entry, entries: [Entry], confusables: 
   }
 }
 
-// Rules 3, 4, 5 and 9 of NOTES.md, from the entries and the table's rows to each verdict.
+// Rules 3, 4 and 5 of NOTES.md, from the entries and the table's rows to each verdict.
 pub proof fn verdicts_follow_the_table(
   entries: [Entry],
   confusables: Table,

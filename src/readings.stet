@@ -48,7 +48,7 @@ pub fn SecondReadings.rival(self, shape: Shape, owner: Str) -> read Namesake? {
   kept.first_where(namesake => namesake.entry.owner != owner)
 }
 
-// Rule 13 of NOTES.md, as far as finding the name to show.
+// Rule 9 of NOTES.md, as far as finding the name to show.
 pub proof fn no_rival_is_missed(entries: [Entry], confusables: Table, shape: Shape, owner: Str) {
   claim if SecondReadings(entries, confusables).rival(shape, owner) is some(rival) {
     entries.has(rival.entry)
