@@ -278,7 +278,7 @@ pub spec fn Table.links_names(self, a: [Char], b: [Char]) -> Bool {
   any chain: Chain { @is_chain(a, b, chain.steps) }
 }
 
-pub proof fn only_linked_names_share_a_shape(confusables: Table, a: [Char], b: [Char]) {
+pub proof fn shapes_match_exactly_when_linked(confusables: Table, a: [Char], b: [Char]) {
   claim (confusables.shape_of(a) == confusables.shape_of(b)) == confusables.links_names(a, b)
 
   shapes_follow_links(confusables, a, b)
@@ -392,19 +392,4 @@ pub fn Table.letter_chain(self, from: Char, to: Char) -> List<Step> {
 
   if reached != to { panic("a path ends at its goal") }
   steps
-}
-
-// Names have the same shape if a chain links each letter of one to that letter of the other.
-pub proof fn linked_names_share_a_shape(
-  confusables: Table,
-  a: [Char],
-  b: [Char],
-  chains: [List<Step>],
-) {
-  require a.size == b.size and chains.size == a.size
-  require every at in 0..a.size { confusables.is_chain([a[at]], [b[at]], chains[at]) }
-  claim confusables.shape_of(a) == confusables.shape_of(b)
-
-  letter_chains_join(confusables, a, b, chains)
-  chain_keeps_shape(confusables, a, b, end_to_end(chains))
 }

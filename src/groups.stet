@@ -1,5 +1,5 @@
 // Groups names that have the same shape, and decides what that means for each application.
-import ./confusables { Shape, Table, only_linked_names_share_a_shape }
+import ./confusables { Shape, Table, shapes_match_exactly_when_linked }
 import ./names { Name }
 
 pub type Kind = application | existing
@@ -227,7 +227,7 @@ pub proof fn verdicts_follow_the_table(
       == confusables.links_names(name, application.name.letters)
   } by {
     // This is where the table's rows come in.
-    only_linked_names_share_a_shape(confusables, name, application.name.letters)
+    shapes_match_exactly_when_linked(confusables, name, application.name.letters)
   }
 }
 
