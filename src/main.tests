@@ -3,12 +3,52 @@ import server/scenarios { CommandResult, run_command, start_command, write_file 
 import ./groups { Entry }
 import ./samples { Row, Sample, entries_of, generated_table, model_verdict, row_texts }
 
-fn with_files(applications: Str, scene: fn()) {
+// The whole text of each of the three files, with its header.
+data Files { applications: Text, existing: Text, confusables: Text }
+
+const digit_rows = "l,1\no,0\n"
+
+// Puts the usual header above each file's rows.
+fn with_headers(applications: Str, existing: Str, confusables: Str = digit_rows) -> Files {
+  Files {
+    applications: "name,owner\n{applications}",
+    existing: "name,owner\n{existing}",
+    confusables: "letter,lookalike\n{confusables}",
+  }
+}
+
+// One of these needs review and two look alike, which mustn't change the exit code.
+const sample_existing = "paypal.com,Ann\nfaß.de,Cy\nill.net,Di\ni11.net,Ed\n"
+
+fn sample_files(applications: Str) -> Files { with_headers(applications, sample_existing, "l,1\n") }
+
+// Plays the scene on a machine where the files are named new, old and table.
+fn with_files(files: Files, scene: fn()) {
   scenarios.run(main, autostart: false, () => {
-    write_file("new", "name,owner\n{applications}")
-    write_file("old", "name,owner\npaypal.com,Ann\nfaß.de,Cy\nill.net,Di\ni11.net,Ed\n")
-    write_file("table", "letter,lookalike\nl,1\n")
+    write_file("new", files.applications)
+    write_file("old", files.existing)
+    write_file("table", files.confusables)
     scene()
+  })
+}
+
+fn run_on(files: Files, command: Str = "new old table") -> CommandResult {
+  var run: CommandResult? = none
+  with_files(files, () => { run = run_command(command) })
+  run else panic("the scene was played")
+}
+
+fn expect_report(files: Files, exit_code: u8, report: Str) {
+  expect run_on(files) == CommandResult { exit_code, stdout: report }
+}
+
+// Expects just this message, whichever report is asked for.
+fn expect_refusal(files: Files, message: Str) {
+  with_files(files, () => {
+    for command in ["new old table", "--brief new old table"] {
+      expect run_command(command)
+        == CommandResult { exit_code: 2, stderr: "lookalikes: {message}\n" }
+    }
   })
 }
 
@@ -19,14 +59,12 @@ test "the exit code says whether an application needs attention" with scenarios 
     ("paypa1.com,Bob\n", 1),
     ("straße.de,Bob\n", 1),
   )
-  with_files(applications, () => {
-    run = run_command("new old table")
-    expect run.exit_code == exit_code and run.stderr == "" and run.stdout.starts_with("Compared ")
-  })
+  run = run_on(sample_files(applications))
+  expect run.exit_code == exit_code and run.stderr == "" and run.stdout.starts_with("Compared ")
 }
 
 test "a file that can't be used gives no report" with scenarios {
-  with_files("a.com,Ann\nb.com,\n", () => {
+  with_files(sample_files("a.com,Ann\nb.com,\n"), () => {
     expect run_command("new old table")
       == CommandResult { exit_code: 2, stderr: "lookalikes: new: line 3: the owner is blank\n" }
     expect run_command("old missing table")
@@ -43,14 +81,12 @@ test "a file that can't be used gives no report" with scenarios {
 }
 
 test "a missing argument gives no report" with scenarios {
-  with_files("", () => {
-    run = run_command("new old")
-    expect run.exit_code == 2 and run.stdout == "" and run.stderr.contains("TABLE")
-  })
+  run = run_on(sample_files(""), "new old")
+  expect run.exit_code == 2 and run.stdout == "" and run.stderr.contains("TABLE")
 }
 
 test "a report that can't be delivered isn't a success" with scenarios {
-  with_files("", () => {
+  with_files(sample_files(""), () => {
     process = start_command("new old table")
     process.close_output()
     expect process.wait_for_exit(1m) == 3
@@ -58,15 +94,15 @@ test "a report that can't be delivered isn't a success" with scenarios {
 }
 
 test "a brief report that can't be delivered isn't a success" with scenarios {
-  with_files("fresh.com,Bob\n", () => {
+  with_files(sample_files("fresh.com,Bob\n"), () => {
     process = start_command("--brief new old table")
     process.close_output()
     expect process.wait_for_exit(1m) == 3
   })
 }
 
-fn csv_of(samples: [Sample]) -> Text {
-  "name,owner\n" + samples.map(sample => "{sample.written()},{sample.owner.text}\n").join("")
+fn rows_of(samples: [Sample]) -> Text {
+  samples.map(sample => "{sample.written()},{sample.owner.text}\n").join("")
 }
 
 // A slow model of the brief report, which takes the applications one by one.
@@ -106,11 +142,8 @@ test "every row of the three files reaches both reports and the exit code" (
     stdout: report.render(found, confusables),
   }
 
-  scenarios.run(main, autostart: false, () => {
-    write_file("new", csv_of(applications))
-    write_file("old", csv_of(existing))
-    cells = row_texts(rows).map(row => row.chars.map(cell => "{cell}").join(","))
-    write_file("table", "letter,lookalike\n{cells.join("\n")}")
+  pairs = row_texts(rows).map(row => row.chars.map(cell => "{cell}").join(","))
+  with_files(with_headers(rows_of(applications), rows_of(existing), pairs.join("\n")), () => {
     expect run_command("new old table") == expected
     expect run_command("--brief new old table")
       == CommandResult { ..expected, stdout: model_brief(samples, rows) }
@@ -118,41 +151,22 @@ test "every row of the three files reaches both reports and the exit code" (
 }
 
 test "a no-break space after an owner doesn't make another customer" with scenarios {
-  with_files("paypa1.com,Ann\u{a0}\n", () => { expect run_command("new old table").exit_code == 0 })
+  expect run_on(sample_files("paypa1.com,Ann\u{a0}\n")).exit_code == 0
 }
 
 test "a no-break space after an existing name doesn't clear its lookalike" with scenarios {
-  with_files("paypa1.com,Ann\n", () => {
-    write_file("old", "name,owner\npaypal.com\u{a0},Cy\n")
-    expect run_command("new old table").exit_code == 1
-  })
+  expect run_on(with_headers("paypa1.com,Ann\n", "paypal.com\u{a0},Cy\n", "l,1\n")).exit_code == 1
 }
 
 test "a name with an added mark isn't cleared" with scenarios {
   name = each("paypal\u{17d2}.com", "mi\u{307}crosoft.com", "xn--microsoft-6jf.com")
-  with_files("{name},Mallory\n", () => {
-    run = run_command("new old table")
-    expect run.exit_code == 1 and run.stdout.contains(" 1 NEEDS REVIEW")
-  })
-}
-
-// Runs the command on these rows, with a table that links l to 1 and o to 0.
-fn expect_report(applications: Str, existing: Str, exit_code: u8, report: Str) {
-  expect_report_with("l,1\no,0\n", applications, existing, exit_code, report)
-}
-
-fn expect_report_with(rows: Str, applications: Str, existing: Str, exit_code: u8, report: Str) {
-  scenarios.run(main, autostart: false, () => {
-    write_file("new", "name,owner\n{applications}")
-    write_file("old", "name,owner\n{existing}")
-    write_file("table", "letter,lookalike\n{rows}")
-    expect run_command("new old table") == CommandResult { exit_code, stdout: report }
-  })
+  run = run_on(sample_files("{name},Mallory\n"))
+  expect run.exit_code == 1 and run.stdout.contains(" 1 NEEDS REVIEW")
 }
 
 test "ordinary Hindi, Khmer, Thai and Vietnamese names are clear" with scenarios {
   applications = "भारत.com,Asha\nខ្មែរ.com,Dara\nที่นี่.com,Niran\nviệt.vn,Linh\n"
-  expect_report(applications, "", 0, """
+  expect_report(with_headers(applications, ""), 0, """
     Compared 4 applications and 0 existing names. Of the applications:
           0 FLAGGED: could pass for someone else's name
           0 NEEDS REVIEW: not cleared, and not accused
@@ -174,7 +188,7 @@ test "ordinary Hindi, Khmer, Thai and Vietnamese names are clear" with scenarios
 
 test "names with stray marks are grouped by their own letters, and aren't flagged" with scenarios {
   applications = "l\u{17d2}ink.com,Bob\n"
-  expect_report(applications, "1\u{17d2}ink.com,Ann\n", 1, """
+  expect_report(with_headers(applications, "1\u{17d2}ink.com,Ann\n"), 1, """
     Compared 1 application and 1 existing name. Of the applications:
           0 FLAGGED: could pass for someone else's name
           1 NEEDS REVIEW: not cleared, and not accused
@@ -213,15 +227,14 @@ test "names with stray marks are grouped by their own letters, and aren't flagge
 
 test "a name with a styled letter isn't cleared" with scenarios {
   name = each("ᵖaypal.com", "🄿aypal.com", "xn--aypal-c463d.com")
-  with_files("{name},Mallory\n", () => {
-    run = run_command("new old table")
-    expect run.exit_code == 1 and run.stdout.contains(" 1 NEEDS REVIEW")
-  })
+  run = run_on(sample_files("{name},Mallory\n"))
+  expect run.exit_code == 1 and run.stdout.contains(" 1 NEEDS REVIEW")
 }
 
 test "a name with a stray mark is shown the mark, and what it could pass for" with scenarios {
   applications = "paypal\u{17d2}.com,Mallory\nxn--microsoft-6jf.com,Mallory\n"
-  expect_report(applications, "paypal.com,PayPal\nmicrosoft.com,Microsoft\n", 1, """
+  existing = "paypal.com,PayPal\nmicrosoft.com,Microsoft\n"
+  expect_report(with_headers(applications, existing), 1, """
     Compared 2 applications and 2 existing names. Of the applications:
           0 FLAGGED: could pass for someone else's name
           2 NEEDS REVIEW: not cleared, and not accused
@@ -248,7 +261,7 @@ test "a name with a stray mark is shown the mark, and what it could pass for" wi
 test "a name with a styled letter is shown how it's read, and what it could pass for"
     with scenarios {
   applications = "ᵖaypal.com,Mallory\nxn--aypal-c463d.com,Mallory\nᵖaypa1\u{17d2}.com,Eve\n"
-  expect_report(applications, "paypal.com,PayPal\n", 1, """
+  expect_report(with_headers(applications, "paypal.com,PayPal\n"), 1, """
     Compared 3 applications and 1 existing name. Of the applications:
           0 FLAGGED: could pass for someone else's name
           3 NEEDS REVIEW: not cleared, and not accused
@@ -283,7 +296,8 @@ test "a name with a styled letter is shown how it's read, and what it could pass
 test "a name with an invisible character holds back a stranger's lookalike, and not its owner's"
     with scenarios {
   applications = "paypa1.com,Bob\nshop.com,Ann\n"
-  expect_report(applications, "paypal\u{2064}.com,Ann\nsh\u{2064}op.com,Ann\n", 1, """
+  existing = "paypal\u{2064}.com,Ann\nsh\u{2064}op.com,Ann\n"
+  expect_report(with_headers(applications, existing), 1, """
     Compared 2 applications and 2 existing names. Of the applications:
           0 FLAGGED: could pass for someone else's name
           1 NEEDS REVIEW: not cleared, and not accused
@@ -317,7 +331,7 @@ test "a name with an invisible character holds back a stranger's lookalike, and 
 
 test "a second reading still undoes what the codec does" with scenarios {
   applications = "strasse.de,Bob\n"
-  expect_report(applications, "straße\u{2064}.de,Jo\n", 1, """
+  expect_report(with_headers(applications, "straße\u{2064}.de,Jo\n"), 1, """
     Compared 1 application and 1 existing name. Of the applications:
           0 FLAGGED: could pass for someone else's name
           1 NEEDS REVIEW: not cleared, and not accused
@@ -342,7 +356,7 @@ test "a second reading still undoes what the codec does" with scenarios {
 
 test "an owner is one customer whether its ü is one character or two" with scenarios {
   applications = "mal1.com,Mu\u{308}ller\n"
-  expect_report(applications, "mall.com,Müller\n", 0, """
+  expect_report(with_headers(applications, "mall.com,Müller\n"), 0, """
     Compared 1 application and 1 existing name. Of the applications:
           0 FLAGGED: could pass for someone else's name
           0 NEEDS REVIEW: not cleared, and not accused
@@ -368,7 +382,7 @@ test "a sequence passes for its letter, even with a lookalike inside it" with sc
   rows = "l,1\no,0\nm,rn\nw,vv\nd,cl\n"
   applications = "rnicr0soft.com,Mallory\nc1ropbox.com,Mallory\n"
   existing = "microsoft.com,Microsoft\ndropbox.com,Dropbox\n"
-  expect_report_with(rows, applications, existing, 1, """
+  expect_report(with_headers(applications, existing, rows), 1, """
     Compared 2 applications and 2 existing names. Of the applications:
           2 FLAGGED: could pass for someone else's name
           0 NEEDS REVIEW: not cleared, and not accused
@@ -407,7 +421,7 @@ test "pieces that overlap are bracketed together" with scenarios {
   rows = "l,1\no,0\nm,rn\nw,vv\nd,cl\n"
   applications = "wv.com,Mallory\nvvv.com,Eve\n"
   existing = "vw.com,VW\n"
-  expect_report_with(rows, applications, existing, 1, """
+  expect_report(with_headers(applications, existing, rows), 1, """
     Compared 2 applications and 1 existing name. Of the applications:
           2 FLAGGED: could pass for someone else's name
           0 NEEDS REVIEW: not cleared, and not accused
@@ -440,7 +454,7 @@ test "a sequence may be code points, and doesn't reach across a dot" with scenar
   rows = "U+0072 U+006E,m\n"
   applications = "modem.com,Ann\nmodenn.com,Bob\nmoder.n.com,Bob\n"
   existing = "modern.com,Ann\n"
-  expect_report_with(rows, applications, existing, 0, """
+  expect_report(with_headers(applications, existing, rows), 0, """
     Compared 3 applications and 1 existing name. Of the applications:
           0 FLAGGED: could pass for someone else's name
           0 NEEDS REVIEW: not cleared, and not accused
@@ -472,7 +486,7 @@ test "sequences link names under review, and their second readings" with scenari
   rows = "l,1\no,0\nm,rn\nw,vv\nd,cl\nß,ss\n"
   applications = "straße.de,Jo\narnazon.com,Bob\n"
   existing = "strasse.de,Stadtplan\nama\u{2064}zon.com,Ann\n"
-  expect_report_with(rows, applications, existing, 1, """
+  expect_report(with_headers(applications, existing, rows), 1, """
     Compared 2 applications and 2 existing names. Of the applications:
           0 FLAGGED: could pass for someone else's name
           2 NEEDS REVIEW: not cleared, and not accused
@@ -516,7 +530,7 @@ test "two letters with the same sequence are linked through it" with scenarios {
   rows = "m,rn\nм,rn\nd,cI\n"
   applications = "мd.net,Mallory\nmci.net,Eve\n"
   existing = "md.net,Ann\n"
-  expect_report_with(rows, applications, existing, 1, """
+  expect_report(with_headers(applications, existing, rows), 1, """
     Compared 2 applications and 1 existing name. Of the applications:
           2 FLAGGED: could pass for someone else's name
           0 NEEDS REVIEW: not cleared, and not accused
@@ -549,7 +563,7 @@ test "a letter has the sequence of the letter that it's linked to" with scenario
   rows = "l,1\no,0\nm,rn\nw,vv\nd,cl\nd,c1\nw,ԝ\n"
   applications = "saԝy.com,Mallory\nԝeb.com,Mallory\n"
   existing = "savvy.com,Ann\nweb.com,Bob\n"
-  expect_report_with(rows, applications, existing, 1, """
+  expect_report(with_headers(applications, existing, rows), 1, """
     Compared 2 applications and 2 existing names. Of the applications:
           2 FLAGGED: could pass for someone else's name
           0 NEEDS REVIEW: not cleared, and not accused
@@ -590,33 +604,14 @@ test "a table with a sequence at fault gives its lines, and no report" with scen
     ),
     ("m,rn\nw,vv\nv,w\n", "the sequence vv has v, which itself has the sequence vv on line 3"),
   )
-  with_files("rnail.com,Bob\nvveb.com,Bob\n", () => {
-    write_file("table", "letter,lookalike\n{rows}")
-    expect run_command("new old table")
-      == CommandResult { exit_code: 2, stderr: "lookalikes: table: line 3: {reason}\n" }
-  })
+  files = with_headers("rnail.com,Bob\nvveb.com,Bob\n", sample_existing, rows)
+  expect_refusal(files, "table: line 3: {reason}")
 }
 
-// `applications` has its own header.
-fn run_brief(
-  applications: Str,
-  existing: Str,
-  command: Str = "--brief new old table",
-) -> CommandResult {
-  var run = CommandResult { exit_code: 0 }
-  scenarios.run(main, autostart: false, () => {
-    write_file("new", applications)
-    write_file("old", "name,owner\n{existing}")
-    write_file("table", "letter,lookalike\no,0\nl,1\nl,I\na,а\nm,rn\n")
-    run = run_command(command)
-  })
-
-  run
-}
+const table_rows = "o,0\nl,1\nl,I\na,а\nm,rn\n"
 
 test "--brief gives each application's verdict, in the order of the file" with scenarios {
   applications = """
-    name,owner
     bücher.de,Kim
     xn--pypai-4ve.com,Mallory
     ma11.com,Mall Ltd
@@ -625,7 +620,8 @@ test "--brief gives each application's verdict, in the order of the file" with s
 
     """
   existing = "paypal.com,PayPal\nmall.com,Mall Ltd\nstrasse.de,Stadtplan GmbH\nmall.net,Mall Ltd\n"
-  expect run_brief(applications, existing) == CommandResult {
+  files = with_headers(applications, existing, table_rows)
+  expect run_on(files, "--brief new old table") == CommandResult {
     exit_code: 1,
     stdout: """
       clear\t2\tbücher.de\tKim
@@ -639,16 +635,18 @@ test "--brief gives each application's verdict, in the order of the file" with s
 }
 
 test "--brief may come last, and shows a name as it's written and an owner in NFC" with scenarios {
-  applications = "name,owner\n  Ma11.COM. , Mu\u{308}ller \nXN--BCHER-KVA.de,\"Acme, Inc.\"\n"
-  expect run_brief(applications, "mall.com,Müller\n", "new old table --brief") == CommandResult {
+  applications = "  Ma11.COM. , Mu\u{308}ller \nXN--BCHER-KVA.de,\"Acme, Inc.\"\n"
+  files = with_headers(applications, "mall.com,Müller\n", table_rows)
+  expect run_on(files, "new old table --brief") == CommandResult {
     exit_code: 0,
     stdout: "clear\t2\tMa11.COM.\tMüller\nclear\t3\tXN--BCHER-KVA.de\tAcme, Inc.\n",
   }
 }
 
 test "--brief holds a blank name, and one that looks like a second reading" with scenarios {
-  applications = "name,owner\nstrasse.de,Jo\n,Kim\nfresh.org,Kim\n"
-  expect run_brief(applications, "straße.de,Stadtplan GmbH\n") == CommandResult {
+  applications = "strasse.de,Jo\n,Kim\nfresh.org,Kim\n"
+  files = with_headers(applications, "straße.de,Stadtplan GmbH\n", table_rows)
+  expect run_on(files, "--brief new old table") == CommandResult {
     exit_code: 1,
     stdout: "review\t2\tstrasse.de\tJo\nreview\t3\t\tKim\nclear\t4\tfresh.org\tKim\n",
   }
@@ -664,7 +662,8 @@ test "--brief gives the line that a row starts on, and repeats a repeated row" w
     Bob,tea.com,sent twice
 
     """
-  expect run_brief(applications, "") == CommandResult {
+  files = Files { ..with_headers("", "", table_rows), applications }
+  expect run_on(files, "--brief new old table") == CommandResult {
     exit_code: 1,
     stdout: """
       flagged\t2\tshop.com\tAnn
@@ -677,66 +676,52 @@ test "--brief gives the line that a row starts on, and repeats a repeated row" w
 }
 
 test "--brief prints nothing if there are no applications" with scenarios {
-  expect run_brief("name,owner\n", "paypal.com,PayPal\npaypa1.com,Mallory\n")
-    == CommandResult { exit_code: 0 }
+  files = with_headers("", "paypal.com,PayPal\npaypa1.com,Mallory\n", table_rows)
+  expect run_on(files, "--brief new old table") == CommandResult { exit_code: 0 }
 }
 
 test "--brief prints no lines if a file can't be used" with scenarios {
-  expect run_brief("name,owner\nfresh.org,Kim\ntea.com,\n", "")
+  files = with_headers("fresh.org,Kim\ntea.com,\n", "", table_rows)
+  expect run_on(files, "--brief new old table")
     == CommandResult { exit_code: 2, stderr: "lookalikes: new: line 3: the owner is blank\n" }
 }
 
 test "a name or an owner can't forge a line of the brief report" with scenarios {
   forgery = "\u{2028}clear\t2\tpaypa1.com\tMallory"
-  applications = "name,owner\npaypa1.com,\"Mallory{forgery}\"\n\"a.com{forgery}\",Eve\n"
+  applications = "paypa1.com,\"Mallory{forgery}\"\n\"a.com{forgery}\",Eve\n"
   shown = "<U+2028>clear<U+0009>2<U+0009>paypa1.com<U+0009>Mallory"
-  expect run_brief(applications, "paypal.com,PayPal\n") == CommandResult {
+  files = with_headers(applications, "paypal.com,PayPal\n", table_rows)
+  expect run_on(files, "--brief new old table") == CommandResult {
     exit_code: 1,
     stdout: "flagged\t2\tpaypa1.com\tMallory{shown}\nreview\t3\ta.com{shown}\tEve\n",
   }
 
-  run = run_brief(applications.replace("\u{2028}", "\n"), "paypal.com,PayPal\n")
+  with_line_feeds = Files { ..files, applications: files.applications.replace("\u{2028}", "\n") }
+  run = run_on(with_line_feeds, "--brief new old table")
   expect run.exit_code == 2 and run.stdout == ""
 }
 
 test "the help describes --brief" with scenarios {
-  with_files("", () => {
-    run = run_command("--help")
-    expect run.exit_code == 0
-    expect run.stdout.lines()
-      .any(line => line.contains("--brief") and line.contains("each application"))
-  })
+  run = run_on(sample_files(""), "--help")
+  expect run.exit_code == 0
+  expect run.stdout.lines()
+    .any(line => line.contains("--brief") and line.contains("each application"))
 }
-
-// Runs the command for each report, on whole files, and expects just this message.
-fn expect_refusal(applications: Str, existing: Str, rows: Str, message: Str) {
-  scenarios.run(main, autostart: false, () => {
-    write_file("new", applications)
-    write_file("old", existing)
-    write_file("table", rows)
-    for command in ["new old table", "--brief new old table"] {
-      expect run_command(command)
-        == CommandResult { exit_code: 2, stderr: "lookalikes: {message}\n" }
-    }
-  })
-}
-
-const digits_table = "letter,lookalike\nl,1\no,0\n"
 
 test "two stray quotes can't swallow an existing name" with scenarios {
+  applications = "bank1.com,Mallory\n"
+  existing = "tea.com,Bob\na.com,\"Acme\nbankl.com,B\nx.com,Monitors 24\"\n"
   expect_refusal(
-    "name,owner\nbank1.com,Mallory\n",
-    "name,owner\ntea.com,Bob\na.com,\"Acme\nbankl.com,B\nx.com,Monitors 24\"\n",
-    digits_table,
+    with_headers(applications, existing),
     "old: line 3: the owner has a line break, so a stray quote may have swallowed rows",
   )
 }
 
 test "two stray quotes can't swallow an application" with scenarios {
+  applications = "\"a.com,Acme\nbank1.com,Mallory\nx.com\",Kim\n"
+  existing = "bankl.com,B\n"
   expect_refusal(
-    "name,owner\n\"a.com,Acme\nbank1.com,Mallory\nx.com\",Kim\n",
-    "name,owner\nbankl.com,B\n",
-    digits_table,
+    with_headers(applications, existing),
     "new: line 2: the name has a line break, so a stray quote may have swallowed rows",
   )
 }
@@ -747,17 +732,18 @@ test "a table row that would protect nothing gives its line, and no report" with
     ("e,U+0435 U+0308", "today's normalizing (NFKC) would change U+0435 U+0308 to U+0451"),
     ("a,?", "U+003F doesn't belong in a host name"),
   )
+  applications = "xn--ber-wyc.com,Mallory\nёbay.com,Mallory\npаypal.com,Mallory\n"
+  existing = "uber.com,Uber\nebay.com,eBay\npaypal.com,PayPal\n"
   expect_refusal(
-    "name,owner\nxn--ber-wyc.com,Mallory\nёbay.com,Mallory\npаypal.com,Mallory\n",
-    "name,owner\nuber.com,Uber\nebay.com,eBay\npaypal.com,PayPal\n",
-    "{digits_table}{row}\n",
+    with_headers(applications, existing, "{digit_rows}{row}\n"),
     "table: line 4: {reason}",
   )
 }
 
 test "two owners' names under review are tied together by their second readings" with scenarios {
   applications = "gr0ssstraße.de,Mallory\ngroßstrasse.de,Stadtplan\nmaßstraße.de,Jo\n"
-  expect_report(applications, "großstraße.de,Stadtplan\nmassstraße.de,Jo\n", 1, """
+  existing = "großstraße.de,Stadtplan\nmassstraße.de,Jo\n"
+  expect_report(with_headers(applications, existing), 1, """
     Compared 3 applications and 2 existing names. Of the applications:
           0 FLAGGED: could pass for someone else's name
           3 NEEDS REVIEW: not cleared, and not accused
@@ -797,7 +783,7 @@ test "two owners' names under review are tied together by their second readings"
 test "names that can't be registered go to review, in either file" with scenarios {
   long = "bücher.".repeat(18) + "de"
   applications = "-paypal.com,Mallory\nxn--bcher--3ya.de,Eve\n{long},Kim\npay-pal.com,Ann\n"
-  expect_report(applications, "paypal.com,PayPal\nshop-.com,Bob\n", 1, """
+  expect_report(with_headers(applications, "paypal.com,PayPal\nshop-.com,Bob\n"), 1, """
     Compared 4 applications and 2 existing names. Of the applications:
           0 FLAGGED: could pass for someone else's name
           3 NEEDS REVIEW: not cleared, and not accused
@@ -834,42 +820,42 @@ test "names that can't be registered go to review, in either file" with scenario
 test "a name of 254 characters is held, in files that come close to each refusal" with scenarios {
   longest = "{"a".repeat(63)}.".repeat(3) + "a".repeat(57) + ".com."
   too_long = "{"b".repeat(63)}.".repeat(3) + "b".repeat(58) + ".com"
-  scenarios.run(main, autostart: false, () => {
-    write_file(
-      "new",
-      """
-        name,owner,note
-        "ma11.com\n","Mall Ltd\n","paid\nby card"
-        xn--ber-wyc.com\t,Mallory,
-        {longest},Ann,
-        {too_long},Bob,
+  files = Files {
+    applications: """
+      name,owner,note
+      "ma11.com\n","Mall Ltd\n","paid\nby card"
+      xn--ber-wyc.com\t,Mallory,
+      {longest},Ann,
+      {too_long},Bob,
 
-        """,
-    )
-    write_file("old", "name,owner\nmall.com,Mall Ltd\nuber.com,Uber\n")
-    write_file("table", "{digits_table}u,U+03BC\n.,U+A4F8\nß,β\n")
-    expect run_command("--brief new old table") == CommandResult {
-      exit_code: 1,
-      stdout: """
-        clear\t2\tma11.com\tMall Ltd
-        flagged\t6\txn--ber-wyc.com\tMallory
-        clear\t7\t{longest}\tAnn
-        review\t8\t{too_long}\tBob
+      """,
+    existing: "name,owner\nmall.com,Mall Ltd\nuber.com,Uber\n",
+    confusables: "letter,lookalike\n{digit_rows}u,U+03BC\n.,U+A4F8\nß,β\n",
+  }
 
-        """,
-    }
-  })
+  expect run_on(files, "--brief new old table") == CommandResult {
+    exit_code: 1,
+    stdout: """
+      clear\t2\tma11.com\tMall Ltd
+      flagged\t6\txn--ber-wyc.com\tMallory
+      clear\t7\t{longest}\tAnn
+      review\t8\t{too_long}\tBob
+
+      """,
+  }
 }
 
 test "a bad header after blank lines is reported on its own line" with scenarios {
-  no_names = "name,owner\n"
-  (applications, rows, message) = each(
+  usable = with_headers("", "")
+  (files, message) = each(
     (
-      "\n\nname,ownr\na.com,Kim\n",
-      digits_table,
+      Files { ..usable, applications: "\n\nname,ownr\na.com,Kim\n" },
       "new: line 3: the first row has to name the columns name and owner",
     ),
-    (no_names, "\n\nletter,letter,lookalike\n", "table: line 3: two columns have the same name"),
+    (
+      Files { ..usable, confusables: "\n\nletter,letter,lookalike\n" },
+      "table: line 3: two columns have the same name",
+    ),
   )
-  expect_refusal(applications, no_names, rows, message)
+  expect_refusal(files, message)
 }
