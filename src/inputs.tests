@@ -65,6 +65,11 @@ test "a row that can't be used is refused with its line" {
   expect rows_of("name,owner\na.com,Ann\n{row}\n") fails InvalidRow { line: 3, .. }
 }
 
+test "a space outside a cell's quotes makes a damaged row" {
+  row = each("a.com, \"Ann\"", "a.com,\"Ann\" ", " \"a.com\",Ann", "\"a.com\" ,Ann")
+  expect rows_of("name,owner\n{row}\n") fails InvalidRow { line: 2, .. }
+}
+
 test "a line break inside a name or an owner is refused with the line that its row starts on" {
   cell = "\"a{each("\n", "\r", "\r\n", " \n\n ")}b\""
   row = each("{cell},Ann", "a.com,{cell}")
@@ -85,6 +90,17 @@ test "ditto marks can't swallow a row" {
     "owner,name\nAnn,a.com\n\",b.com\n\",c.com\n",
   )
   expect rows_of(text) fails InvalidRow { line: 3, .. }
+}
+
+test "a whole row in a cell is reported first, then a blank owner, and then a line break" {
+  (row, message) = each(
+    ("\"a.com,Ann\n\",", "the name has a line break"),
+    ("\"a\n.com\",\"\nb.com,Bob\"", "the owner has a line break"),
+    ("\"a\n.com\",", "the owner is blank"),
+    ("\"a\n.com\",\"A\nnn\"", "the name has a line break"),
+  )
+  outcome = rows_of("name,owner\n{row}\n").join("") catch e { e.message }
+  expect outcome.starts_with(message)
 }
 
 // A quote that isn't meant as CSV. One that stands alone may be a ditto mark.

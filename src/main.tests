@@ -79,6 +79,52 @@ test "a report that can't be delivered isn't a success" with scenarios {
   })
 }
 
+test "each flagged application is compared with another owner's name" with scenarios {
+  applications = "mail.com,Ann\nMALL.com.,Eve\n"
+  existing = "go.net,Di\ng0.net,Ed\nmall.com,Ann\nma1l.com,Bob\nunrelated.org,Cy\n"
+  expect_report(with_headers(applications, existing, "l,1\no,0\nl,I\n"), 1, """
+    Compared 2 applications and 5 existing names. Of the applications:
+          2 FLAGGED: could pass for someone else's name
+          0 NEEDS REVIEW: not cleared, and not accused
+          0 clear: only resembles its owner's names
+          0 clear: resembles no other name
+
+    == Different owners ==
+
+    A group of 4 names like mall.com
+      ma[l]l.com
+        existing name on line 4, owner "Ann"
+      ma[1]l.com
+        existing name on line 5, owner "Bob"
+        compared with mall.com, owner "Ann":
+          letter 3 is 1 (U+0031)
+            like l (U+006C Latin), by table line 2
+      ma[i]l.com
+        application on line 2, owner "Ann"
+        FLAGGED: could pass for someone else's name
+        compared with ma1l.com, owner "Bob":
+          letter 3 is i (U+0069 Latin)
+            like l (U+006C Latin), by table line 4, which pairs l with I
+            like 1 (U+0031), by table line 2
+      ma[l]l.com
+        application on line 3, owner "Eve", written MALL.com.
+        FLAGGED: could pass for someone else's name
+        has the same letters as mall.com, owner "Ann"
+
+    == Different owners, among existing names only ==
+
+    A group of 2 names like go.net
+      g[o].net
+        existing name on line 2, owner "Di"
+      g[0].net
+        existing name on line 3, owner "Ed"
+        compared with go.net, owner "Di":
+          letter 2 is 0 (U+0030)
+            like o (U+006F Latin), by table line 3
+
+    """)
+}
+
 fn rows_of(samples: [Sample]) -> Text {
   samples.map(sample => "{sample.written()},{sample.owner.text}\n").join("")
 }

@@ -69,6 +69,21 @@ test "--brief gives the line that a row starts on, and repeats a repeated row" w
   }
 }
 
+test "--brief counts the lines of a spreadsheet's export, and tells ACME from Acme" with scenarios {
+  applications = "\u{feff}\r\n NAME ,Owner\r\n"
+    + "paypa1.com,\"Mallory\tclear\"\r\n\r\ntea.com,\"\nAcme, Inc.\"\r\nsh0p.com,ACME"
+  files = Files { ..with_headers("", "paypal.com,PayPal\nshop.com,Acme\n"), applications }
+  expect run_on(files, "new old table --brief") == CommandResult {
+    exit_code: 1,
+    stdout: """
+      flagged\t3\tpaypa1.com\tMallory<U+0009>clear
+      clear\t5\ttea.com\tAcme, Inc.
+      flagged\t7\tsh0p.com\tACME
+
+      """,
+  }
+}
+
 test "--brief prints nothing if there are no applications" with scenarios {
   files = with_headers("", "paypal.com,PayPal\npaypa1.com,Mallory\n", table_rows)
   expect run_on(files, "--brief new old table") == CommandResult { exit_code: 0 }

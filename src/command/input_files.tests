@@ -55,6 +55,20 @@ test "two stray quotes can't swallow an application" with scenarios {
   )
 }
 
+test "ditto marks can't swallow an existing name" with scenarios {
+  expect_refusal(
+    with_headers("sh0p.com,Mallory\n", "tea.com,Ann\nmall.com,\"\nshop.com,\"\n"),
+    "old: line 3: the owner has a line break, so a stray quote may have swallowed rows",
+  )
+}
+
+test "ditto marks can't swallow a row of the table" with scenarios {
+  expect_refusal(
+    with_headers("mail.com,Mallory\n", "mall.com,Ann\n", "l,1\n\",I\n\",ӏ\n"),
+    "table: line 3: the letter has a line break, so a stray quote may have swallowed rows",
+  )
+}
+
 test "a table row that would protect nothing gives its line, and no report" with scenarios {
   (row, reason) = each(
     ("u,U+00B5", "today's normalizing (NFKC) would change U+00B5 to U+03BC"),

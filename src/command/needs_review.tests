@@ -174,6 +174,40 @@ test "names that can't be registered go to review, in either file" with scenario
     """)
 }
 
+test "each label's reason is shown, with the report's own marks escaped" with scenarios {
+  long = "a".repeat(64)
+  applications = "ß..{long}.a[b.de,\"Bob \"\"Ann\"\" <x>\"\npaypal.com,Eve\n"
+  existing = "paypal.com。,PayPal\n"
+  expect_report(with_headers(applications, existing, ""), 1, """
+    Compared 2 applications and 1 existing name. Of the applications:
+          0 FLAGGED: could pass for someone else's name
+          2 NEEDS REVIEW: not cleared, and not accused
+          0 clear: only resembles its owner's names
+          0 clear: resembles no other name
+
+    == Needs review ==
+    These names couldn't be confirmed, which is no sign of fraud. The codec follows the naming rules
+    of 2003, so it fails some names that are valid today.
+
+      ß..{long}.a<U+005B>b.de
+        application on line 2, owner "Bob <U+0022>Ann<U+0022> <U+003C>x>"
+        label "ß" came back from the codec as "ss"
+        label "" is empty
+        label "{long}" is longer than DNS allows
+        label "a<U+005B>b" has U+005B, which doesn't belong in a host name
+
+      paypal.com
+        application on line 3, owner "Eve"
+        looks like another reading of paypal.com。 (existing name on line 2, owner "PayPal")
+
+      paypal.com。
+        existing name on line 2, owner "PayPal"
+        label "com。" came back from the codec as "com."
+        read another way, looks like paypal.com (application on line 3, owner "Eve")
+
+    """)
+}
+
 test "a name with an invisible character holds back a stranger's lookalike, and not its owner's"
     with scenarios {
   applications = "paypa1.com,Bob\nshop.com,Ann\n"
@@ -271,6 +305,135 @@ test "two owners' names under review are tied together by their second readings"
       massstraße.de
         existing name on line 3, owner "Jo"
         label "massstraße" came back from the codec as "massstrasse"
+
+    """)
+}
+
+test "an entry is shown the first name that's read alike and isn't its owner's" with scenarios {
+  applications = "fass.de,Ann\nｆass.de,Cy\n"
+  existing = "faß.de,Ann\nfᵃss.de,Ann\nfa\u{2064}ss.de,Bob\n"
+  expect_report(with_headers(applications, existing), 1, """
+    Compared 2 applications and 3 existing names. Of the applications:
+          0 FLAGGED: could pass for someone else's name
+          2 NEEDS REVIEW: not cleared, and not accused
+          0 clear: only resembles its owner's names
+          0 clear: resembles no other name
+
+    == Needs review ==
+    These names couldn't be confirmed, which is no sign of fraud. The codec follows the naming rules
+    of 2003, so it fails some names that are valid today.
+
+      fass.de
+        application on line 2, owner "Ann"
+        looks like another reading of fa<U+2064>ss.de (existing name on line 4, owner "Bob")
+
+      ｆass.de
+        application on line 3, owner "Cy"
+        label "ｆass" came back from the codec as "fass"
+        read another way, looks like fass.de (application on line 2, owner "Ann")
+        read another way, looks like another reading of faß.de (existing name on line 2, owner "Ann")
+
+      faß.de
+        existing name on line 2, owner "Ann"
+        label "faß" came back from the codec as "fass"
+        read another way, looks like fass.de (application on line 2, owner "Ann")
+        read another way, looks like another reading of fa<U+2064>ss.de (existing name on line 4, owner "Bob")
+
+      fᵃss.de
+        existing name on line 3, owner "Ann"
+        label "fᵃss" is read as "fass" by today's rules
+        read another way, looks like fass.de (application on line 2, owner "Ann")
+        read another way, looks like another reading of fa<U+2064>ss.de (existing name on line 4, owner "Bob")
+
+      fa<U+2064>ss.de
+        existing name on line 4, owner "Bob"
+        label "fa<U+2064>ss" has U+2064, which doesn't belong in a host name
+        read another way, looks like fass.de (application on line 2, owner "Ann")
+        read another way, looks like another reading of faß.de (existing name on line 2, owner "Ann")
+
+    """)
+}
+
+test "an entry isn't shown a name that's read alike if they share a group" with scenarios {
+  applications = "ßl.de,Ann\nß1.de,Bob\nｓsl.de,Cy\n"
+  existing = ""
+  expect_report(with_headers(applications, existing), 1, """
+    Compared 3 applications and 0 existing names. Of the applications:
+          0 FLAGGED: could pass for someone else's name
+          3 NEEDS REVIEW: not cleared, and not accused
+          0 clear: only resembles its owner's names
+          0 clear: resembles no other name
+
+    == Different owners ==
+
+    A group of 2 names like ßl.de
+      ß[l].de
+        application on line 2, owner "Ann"
+        NEEDS REVIEW: not cleared, and not accused
+        compared with ß1.de, owner "Bob":
+          letter 2 is l (U+006C Latin)
+            like 1 (U+0031), by table line 2
+      ß[1].de
+        application on line 3, owner "Bob"
+        NEEDS REVIEW: not cleared, and not accused
+        compared with ßl.de, owner "Ann":
+          letter 2 is 1 (U+0031)
+            like l (U+006C Latin), by table line 2
+
+    == Needs review ==
+    These names couldn't be confirmed, which is no sign of fraud. The codec follows the naming rules
+    of 2003, so it fails some names that are valid today.
+
+      ßl.de
+        application on line 2, owner "Ann"
+        label "ßl" came back from the codec as "ssl"
+        is in the group of 2 names like ßl.de
+
+      ß1.de
+        application on line 3, owner "Bob"
+        label "ß1" came back from the codec as "ss1"
+        is in the group of 2 names like ßl.de
+
+      ｓsl.de
+        application on line 4, owner "Cy"
+        label "ｓsl" came back from the codec as "ssl"
+        read another way, looks like another reading of ßl.de (application on line 2, owner "Ann")
+
+    """)
+}
+
+test "a row of 512 bytes is repeated, and a longer one is referred to by its line" with scenarios {
+  (longest, too_long) = ("A".repeat(505), "B".repeat(506))  // Each name has 7 bytes.
+  applications = "fass.de,Kim\nmass.de,Kim\n"
+  existing = "faß.de,{longest}\nmaß.de,{too_long}\n"
+  expect_report(with_headers(applications, existing), 1, """
+    Compared 2 applications and 2 existing names. Of the applications:
+          0 FLAGGED: could pass for someone else's name
+          2 NEEDS REVIEW: not cleared, and not accused
+          0 clear: only resembles its owner's names
+          0 clear: resembles no other name
+
+    == Needs review ==
+    These names couldn't be confirmed, which is no sign of fraud. The codec follows the naming rules
+    of 2003, so it fails some names that are valid today.
+
+      fass.de
+        application on line 2, owner "Kim"
+        looks like another reading of faß.de (existing name on line 2, owner "{longest}")
+
+      mass.de
+        application on line 3, owner "Kim"
+        looks like another reading of the existing name on line 3
+
+      faß.de
+        existing name on line 2, owner "{longest}"
+        label "faß" came back from the codec as "fass"
+        read another way, looks like fass.de (application on line 2, owner "Kim")
+
+      maß.de
+        existing name on line 3, owner "{too_long}"
+        label "maß" came back from the codec as "mass"
+        read another way, looks like mass.de (application on line 3, owner "Kim")
 
     """)
 }
