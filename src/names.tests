@@ -2,11 +2,9 @@
 import unicode
 import ./samples { characters_with }
 
-fn text_of(letters: [Char]) -> Text { letters.map(letter => "{letter}").join("") }
-
 fn passes_as(written: Str, letters: Str) -> Bool {
   name = Name.read(written)
-  not name.needs_review() and text_of(name.letters) == letters
+  not name.needs_review() and Text.from_chars(name.letters) == letters
 }
 
 fn problems(written: Str) -> List<Problem> {
@@ -60,8 +58,8 @@ test "a dot can't hide inside an encoded label" {
 }
 
 test "a name that fails keeps the letters that it was written with" {
-  expect text_of(Name.read(each("Straße.de", "xn--strae-oqa.de")).letters) == "straße.de"
-  expect text_of(Name.read("xn--9.xn--p1ai").letters) == "xn--9.рф"
+  expect Text.from_chars(Name.read(each("Straße.de", "xn--strae-oqa.de")).letters) == "straße.de"
+  expect Text.from_chars(Name.read("xn--9.xn--p1ai").letters) == "xn--9.рф"
 }
 
 test "a name that fails also has the codec's reading, if that's different" {
@@ -210,7 +208,7 @@ test "a label that today's normalizing changes keeps its letters, and is shown h
     ("\u{16d63}\u{16d67}", "\u{16d63}\u{16d67}", "\u{16d69}"),
   )
   expect problems(written) == [:unnormalized(read_as.char_list())]
-  expect text_of(Name.read(written).letters) == letters
+  expect Text.from_chars(Name.read(written).letters) == letters
 }
 
 test "a second reading starts from the codec's, and takes its steps in order" {

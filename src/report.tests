@@ -253,8 +253,6 @@ fn number_after(words: Str, line: Str) -> Int {
 // The position of the sample that a name's block is about.
 fn Block.position(self) -> Int { number_after(" on line ", @body[0]) - 1 }
 
-fn text_of(letters: [Char]) -> Text { letters.map(letter => "{letter}").join("") }
-
 data Scene { rows: List<Row>, samples: List<Sample> }
 
 fn report_block(entries: [Entry], confusables: Table) -> Block {
@@ -293,7 +291,8 @@ test "each group shows its names, their marks, their verdicts and their chains" 
     members = names.map(name => scene.samples[name.position()])
     expect names.map(name => name.position())
       == scene.positions_where(other => members[0].resembles(other, scene.rows))
-    expect group.head == "A group of {members.size} names like {text_of(members[0].letters())}"
+    expect group.head
+      == "A group of {members.size} names like {Text.from_chars(members[0].letters())}"
 
     for at, member in members {
       expect names[at].head == with_marks(member, members)
@@ -332,7 +331,7 @@ fn with_marks(sample: Sample, group: [Sample]) -> Text {
 
 fn Scene.check_comparison(self, details: [Block], sample: Sample, other: Sample) {
   (letters, goals) = (sample.letters(), other.letters())
-  other_name = "{text_of(goals)}, owner \"{other.owner.text}\""
+  other_name = "{Text.from_chars(goals)}, owner \"{other.owner.text}\""
   if letters == goals {
     expect details == [Block { head: "has the same letters as {other_name}", body: [] }]
     return
@@ -391,7 +390,7 @@ test "with sequences, each difference is in brackets and has a chain of the tabl
   }
 }
 
-fn spelling(word: [Letter]) -> Text { text_of(chars_of(word)) }
+fn spelling(word: [Letter]) -> Text { Text.from_chars(chars_of(word)) }
 
 fn with_brackets(own: [Word], group: [List<Word>]) -> Text {
   var text = ""
@@ -498,7 +497,7 @@ test "each name under review is shown the reason" (scene: Scene) {
   review = sections.first_where(each => each.head == "== Needs review ==") else return
   for name in review.indented(2) {
     sample = scene.samples[name.position()]
-    expect name.head == text_of(sample.letters())
+    expect name.head == Text.from_chars(sample.letters())
     reason = match sample.ending {
       :changed => "    label \"ß\" came back from the codec as \"ss\""
       :refused => "    label \"xn--ss-\" was refused by the codec: "

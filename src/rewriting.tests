@@ -1,6 +1,6 @@
 // Generated tables with sequences, and a slow model that links names by trying their rows.
 import ./confusables { Link }
-import ./samples { Cell, Letter, Row, links_of, model_distance }
+import ./samples { CasedLetter, Letter, Row, links_of, model_distance }
 
 pub type Word = List<Letter>
 pub type ShortWord = List<Letter> where 1 <= it.size <= 3
@@ -8,17 +8,17 @@ pub type ShortWord = List<Letter> where 1 <= it.size <= 3
 pub fn chars_of(word: [Letter]) -> List<Char> { word.map(letter => letter.char) }
 
 // A row that may have a sequence, in either of its cells.
-pub data Rule { letter: Cell, lookalike: Cells, is_reversed: Bool }
+pub data Rule { letter: CasedLetter, lookalike: CasedWord, is_reversed: Bool }
 
-pub type Cells = List<Cell> where 1 <= it.size <= 4
+pub type CasedWord = List<CasedLetter> where 1 <= it.size <= 4
 
 // The row's two cells, as they're written in the table.
 pub fn Rule.cells(self) -> List<Text> {
-  cells: List<Text> = ["{@letter.char()}", @lookalike.map(cell => "{cell.char()}").join("")]
+  cells: List<Text> = ["{@letter.char()}", @lookalike.map(cased => "{cased.char()}").join("")]
   if @is_reversed { cells.reversed() } else { cells }
 }
 
-pub fn Rule.word(self) -> Word { @lookalike.map(cell => cell.letter) }
+pub fn Rule.word(self) -> Word { @lookalike.map(cased => cased.letter) }
 
 // What the row changes into what, each way round.
 pub fn Rule.directions(self) -> List<(Word, Word)> {
@@ -83,8 +83,8 @@ pub fn tangled_rules() -> List<Rule> {
     (:alpha, [:l, :l]),
   ]
   rows.map(((letter, word)) => Rule {
-    letter: Cell { letter, is_capital: false },
-    lookalike: word.map(each => Cell { letter: each, is_capital: false }),
+    letter: CasedLetter { letter, is_capital: false },
+    lookalike: word.map(each => CasedLetter { letter: each, is_capital: false }),
     is_reversed: false,
   })
 }

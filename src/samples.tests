@@ -50,13 +50,13 @@ pub table Letter | char: Char | capital: Char {
   i              | 'i'        | 'I'
 }
 
-pub data Cell { letter: Letter, is_capital: Bool }
+pub data CasedLetter { letter: Letter, is_capital: Bool }
 
-pub fn Cell.char(self) -> Char {
+pub fn CasedLetter.char(self) -> Char {
   if @is_capital { @letter.capital } else { @letter.char }
 }
 
-pub type Row = (Cell, Cell)
+pub type Row = (CasedLetter, CasedLetter)
 
 // The last row links two of the endings below.
 pub fn row_texts(rows: [Row]) -> List<Text> {
@@ -100,7 +100,13 @@ pub table Owner | text: Str {
 }
 
 // A row of either file.
-pub data Sample { first: Cell, second: Cell, ending: Ending, owner: Owner, kind: Kind }
+pub data Sample {
+  first: CasedLetter,
+  second: CasedLetter,
+  ending: Ending,
+  owner: Owner,
+  kind: Kind,
+}
 
 pub fn Sample.written(self) -> Text { "{@first.char()}{@second.char()}.{@ending.written}" }
 
