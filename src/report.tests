@@ -1,10 +1,5 @@
-import unicode
-import ./names { Name }
-import ./rewriting { Model, Rule, ShortWord, Word, chars_of }
-import ./samples {
-  Letter, Owner, Row, Sample, applied, entries_of, existing, generated_table, model_distance,
-  model_verdict, row_texts, table_of,
-}
+// Examples of the report. report_models/ checks generated reports against slow models.
+import ./samples { applied, existing, table_of }
 
 // Each entry's line is its position in `entries`, from 1.
 fn report_of(entries: [Entry]) -> Text {
@@ -219,422 +214,5 @@ test "a letter is marked and explained, however late it comes in the name and in
     expect report.contains(
       "\n      letter {at + 1} is 1 (U+0031)\n        like l (U+006C Latin), by table line 2\n"
     )
-  }
-}
-
-// The rest of this file reads a generated report as the reviewer would, and checks it against the
-// samples and the table's rows. It uses none of the functions that wrote the report.
-
-// A line of the report, and the lines that belong to it.
-data Block { head: Text, body: List<Text> }
-
-fn blocks(lines: [Text], is_head: fn(Str) -> Bool) -> List<Block> {
-  var found = List<Block>()
-  for line in lines {
-    if is_head(line) {
-      found.push(Block { head: line.trim(), body: [] })
-    } else if not found.is_empty() and not line.is_empty() {
-      found[found.size - 1].body.push(line)
-    }
-  }
-
-  found
-}
-
-fn Block.indented(self, spaces: Int) -> List<Block> {
-  blocks(@body, line => line.size - line.trim_start().size == spaces)
-}
-
-fn number_after(words: Str, line: Str) -> Int {
-  (_, some(rest)) = line.cut_text(words) else panic("the line has a number")
-  rest.cut(',').0.to_int() else panic("the line has a number")
-}
-
-// The position of the sample that a name's block is about.
-fn Block.position(self) -> Int { number_after(" on line ", @body[0]) - 1 }
-
-data Scene { rows: List<Row>, samples: List<Sample> }
-
-fn report_block(entries: [Entry], confusables: Table) -> Block {
-  text = render(groups.group_by_shape(entries, confusables), confusables)
-  Block { head: "", body: text.lines().map(line => copy line) }
-}
-
-fn Block.sections(self) -> List<Block> { blocks(@body, line => line.starts_with("== ")) }
-
-fn Scene.report(self) -> Block { report_block(entries_of(@samples), generated_table(@rows)) }
-
-fn Scene.positions_where(self, is_chosen: fn(Sample) -> Bool) -> List<Int> {
-  List.filled_by(@samples.size, at => Int(at)).filter(at => is_chosen(@samples[at]))
-}
-
-// The verdict that the reviewer should see beside a name, if any.
-fn Scene.verdict(self, sample: Sample) -> Verdict? {
-  if sample.kind == :existing and sample.ending.passes { return none }
-  model_verdict(sample, @samples, @rows)
-}
-
-table verdict_line(verdict: Verdict) -> Str {
-  :flagged        => "FLAGGED: could pass for someone else's name"
-  :needs_review   => "NEEDS REVIEW: not cleared, and not accused"
-  :own_names_only => "clear: only resembles its owner's names"
-  :no_lookalike   => "clear: resembles no other name"
-}
-
-test "each group shows its names, their marks, their verdicts and their chains" (scene: Scene) {
-  for group in blocks(
-    scene.report().body,
-    line => line.starts_with("A group of ") or line.starts_with("== "),
-  ) {
-    if group.head.starts_with("== ") { continue }
-    names = group.indented(2)
-    members = names.map(name => scene.samples[name.position()])
-    expect names.map(name => name.position())
-      == scene.positions_where(other => members[0].resembles(other, scene.rows))
-    expect group.head
-      == "A group of {members.size} names like {Text.from_chars(members[0].letters())}"
-
-    for at, member in members {
-      expect names[at].head == with_marks(member, members)
-
-      var details = names[at].indented(4)
-      origin_line = details.remove(0).head
-      expect origin_line.starts_with(
-        if member.kind == :application { "application " } else { "existing name " }
-      )
-      expect origin_line.contains(", owner \"{member.owner.text}\"")
-      if scene.verdict(member) is some(verdict) {
-        expect details.remove(0) == Block { head: verdict_line(verdict), body: [] }
-      }
-
-      rival = members.first_where(other => other.owner != member.owner)
-      if rival is some(other) and member.kind == :application and member.owner == members[0].owner {
-        scene.check_comparison(details, member, other)
-      } else if at > 0 {
-        scene.check_comparison(details, member, members[0])
-      } else {
-        expect details == []
-      }
-    }
-  }
-}
-
-fn with_marks(sample: Sample, group: [Sample]) -> Text {
-  var text = ""
-  for at, letter in sample.letters() {
-    is_shared = group.all(other => other.letters()[at] == letter)
-    text.add(if is_shared { "{letter}" } else { "[{letter}]" })
-  }
-
-  text
-}
-
-fn Scene.check_comparison(self, details: [Block], sample: Sample, other: Sample) {
-  (letters, goals) = (sample.letters(), other.letters())
-  other_name = "{Text.from_chars(goals)}, owner \"{other.owner.text}\""
-  if letters == goals {
-    expect details == [Block { head: "has the same letters as {other_name}", body: [] }]
-    return
-  }
-
-  expect details.map(detail => detail.head) == ["compared with {other_name}:"]
-  chains = details[0].indented(6)
-  differing = List.filled_by(letters.size, at => at).filter(at => letters[at] != goals[at])
-  expect chains.size == differing.size
-  for index, at in differing {
-    expect chains[index].head.starts_with("letter {at + 1} is {with_code(letters[at])}")
-    @check_chain(chains[index].body, letters[at], goals[at])
-  }
-}
-
-fn with_code(letter: Char) -> Text { "{letter} (U+{Int(letter).hex(4).upper_ascii()}" }
-
-fn letter_of(cell: Char) -> Letter? {
-  Letter.all.first_where(letter => cell == letter.char or cell == letter.capital)
-}
-
-// Looks up each step's line in the table, and follows it.
-fn Scene.check_chain(self, steps: [Text], from: Char, to: Char) {
-  var reached = from
-  for step in steps {
-    cells = row_texts(@rows)[number_after(", by table line ", step) - 2].char_list()
-    ends = cells.map(cell => letter_of(cell)?.char else cell)
-    expect ends.has(reached)
-    reached = if ends[0] == reached { ends[1] } else { ends[0] }
-    expect step.trim().starts_with("like {with_code(reached)}")
-    expect step.ends_with(", which pairs {cells[0]} with {cells[1]}") == (ends != cells)
-  }
-
-  expect reached == to
-  if (letter_of(from), letter_of(to)) is (some(start), some(goal)) {
-    expect model_distance(@rows, start, goal) == steps.size
-  }
-}
-
-test "with sequences, each difference is in brackets and has a chain of the table's rows" (
-  rules: List<Rule>,
-  original: ShortWord,
-  disguises: [List<u8>; 3],
-) {
-  model = Model.accepting(each(rules, rewriting.tangled_rules() + rules))
-  words = disguises.map(choices => model.disguised(original, choices))
-  entries = words.map(word => existing(spelling(word), "Ann"))
-  sections = report_block(entries, Table(model.links())).sections()
-  expect sections.map(section => section.head) == ["== One owner =="]
-
-  names = sections[0].indented(2)
-  cut_words = words.map(word => model.pieces(word, words))
-  expect names.map(name => name.head) == cut_words.map(own => with_brackets(own, cut_words))
-  for at in 1..words.size {
-    check_differences(model, names[at].indented(6), words[at], words[0])
-  }
-}
-
-fn spelling(word: [Letter]) -> Text { Text.from_chars(chars_of(word)) }
-
-fn with_brackets(own: [Word], group: [List<Word>]) -> Text {
-  var text = ""
-  for at, piece in own {
-    text.add(
-      if group.all(other => other[at] == piece) { spelling(piece) } else { "[{spelling(piece)}]" }
-    )
-  }
-
-  text
-}
-
-fn check_differences(model: Model, take shown: List<Block>, word: Word, other: Word) {
-  goals = model.pieces(other, [word])
-  var end = 0
-  for at, piece in model.pieces(word, [other]) {
-    (goal, first) = (goals[at], end + 1)
-    end += piece.size
-    if piece == goal { continue }
-
-    block = shown.remove(0)
-    if (piece, goal) is ([from], [to]) and model.distance(from, to) is some(distance) {
-      expect block.head == "letter {first} is {with_codes(piece)}" and block.body.size == distance
-    } else {
-      subject = if first == end { "letter {first} is" } else { "letters {first}-{end} are" }
-      expect block.head == "{subject} {spelling(piece)}, in place of {spelling(goal)}"
-    }
-
-    // A line doesn't say where its row is used, so this follows it from each place that it fits.
-    var reached = Set.of([piece])
-    for line in block.body {
-      change = read_step(model, line.trim(), block.head.contains("in place of"))
-      reached =
-        Set.of(reached.keys().flat_map(each => rewriting.replacements(each, change.0, change.1)))
-    }
-
-    expect reached.has(goal)
-  }
-}
-
-// Checks a line of a chain against the row that it names, and returns what it changes into what.
-fn read_step(model: Model, line: Str, shows_both: Bool) -> (Word, Word) {
-  number = number_after(", by table line ", line)
-  rule = model.rules[number - 2]
-  cells = rule.cells()
-  has_capital = cells.any(cell => cell != unicode.lower(cell))
-  pairing = if has_capital { ", which pairs {cells[0]} with {cells[1]}" } else { "" }
-  rule.directions().first_where(((from, to)) => {
-    subject = if shows_both { "{with_codes(from)} is " } else { "" }
-    line == "{subject}like {with_codes(to)}, by table line {number}{pairing}"
-  }) else panic("the line says what its row does")
-}
-
-fn with_codes(word: [Letter]) -> Text {
-  "{spelling(word)} ({word.map(letter => code_of(letter)).join(", ")})"
-}
-
-table code_of(letter: Letter) -> Str {
-  :a          => "U+0061 Latin"
-  :cyrillic_a => "U+0430 Cyrillic"
-  :alpha      => "U+03B1 Greek"
-  :l          => "U+006C Latin"
-  :one        => "U+0031"
-  :i          => "U+0069 Latin"
-}
-
-const headings: List<Text> = [
-  "== Different owners ==",
-  "== Different owners, among existing names only ==",
-  "== Needs review ==",
-  "== One owner ==",
-  "== Applications with no lookalike ==",
-]
-
-// Whether the sample belongs under each of `headings`.
-fn Scene.places(self, sample: Sample) -> List<Bool> {
-  alike = @samples.filter(other => sample.resembles(other, @rows))
-  has_rival = alike.any(other => other.owner != sample.owner)
-  has_application = alike.any(other => other.kind == :application)
-  [
-    has_rival and has_application,
-    has_rival and not has_application,
-    @verdict(sample) == :needs_review,
-    not has_rival and alike.size > 1,
-    @verdict(sample) == :no_lookalike,
-  ]
-}
-
-test "the sections are in order, and each has just its own names" (scene: Scene) {
-  var sections = scene.report().sections()
-  for index, title in headings {
-    expected = scene.positions_where(sample => scene.places(sample)[index])
-    if expected.is_empty() { continue }
-    next = sections.remove(0)
-    expect next.head == title
-    expect next.indented(2).map(name => name.position()).sorted() == expected
-  }
-
-  expect sections == []
-}
-
-test "each name under review is shown the reason" (scene: Scene) {
-  sections = scene.report().sections()
-  review = sections.first_where(each => each.head == "== Needs review ==") else return
-  for name in review.indented(2) {
-    sample = scene.samples[name.position()]
-    expect name.head == Text.from_chars(sample.letters())
-    reason = match sample.ending {
-      :changed => "    label \"ß\" came back from the codec as \"ss\""
-      :refused => "    label \"xn--ss-\" was refused by the codec: "
-      :styled => "    label \"s🅂\" is read as \"ss\" by today's rules"
-      :marked => "    label \"ss\u{17d2}\" has U+17D2, a mark that doesn't belong to its letter"
-      :plain | :beta => "    looks like another reading of "
-    }
-
-    expect name.body.any(line => line.starts_with(reason))
-  }
-}
-
-test "the summary counts each verdict" (scene: Scene) {
-  lines = scene.report().body
-  applications = scene.samples.filter(sample => sample.kind == :application)
-  expect lines[0].starts_with("Compared {applications.size} application")
-  expect lines[0].contains(" and {scene.samples.size - applications.size} existing name")
-  for index, verdict in Verdict.all {
-    count = applications.count(sample => scene.verdict(sample) == verdict)
-    expect lines[index + 1].trim() == "{count} {verdict_line(verdict)}"
-  }
-}
-
-// Names of one letter, where the table may link a letter to what the codec makes of it.
-table Glyph   | char: Char | as_read: Char {
-  sigma       | 'σ'        | 'σ'
-  final_sigma | 'ς'        | 'σ'
-  o           | 'o'        | 'o'
-  wide_o      | 'ｏ'       | 'o'
-  raised_o    | 'ᵒ'        | 'o'
-}
-
-test "a doubtful name is pointed to the other names that its reading resembles, and to no others" (
-  rows: List<(Glyph, Glyph)>,
-  glyphs: List<Glyph>,
-) {
-  texts = rows.map(((left, right)) => "{left.char}{right.char}")
-  confusables = table_of(texts.map(text => text[..]))
-  entries =
-    List.filled_by(glyphs.size, at => Entry { ..applied("{glyphs[at].char}", "Ann"), line: at + 1 })
-  sections = report_block(entries, confusables).sections()
-  review = sections.first_where(each => each.head == "== Needs review ==") else return
-  for name in review.indented(2) {
-    glyph = glyphs[name.position()]
-    shape = confusables.shape([glyph.as_read])
-    alike = glyphs.filter(other => confusables.shape([other.char]) == shape)
-    pointers = name.body.filter(line => line.starts_with("    read another way, looks like "))
-
-    // The name's own group is no news.
-    expect pointers.size == if alike.is_empty() or alike.has(glyph) { 0 } else { 1 }
-    expect pointers.all(line => line.contains("like {alike[0].char}"))
-  }
-}
-
-data GlyphName { glyph: Glyph, owner: Owner, kind: Kind }
-
-type GlyphNames = List<GlyphName> where it.size <= 16
-
-data GlyphScene { rows: List<(Glyph, Glyph)>, names: List<GlyphName> }
-
-fn GlyphScene.links(self, a: Char, b: Char) -> Bool {
-  var reached = Set.of([a])
-  for _ in Glyph.all {
-    for (left, right) in @rows {
-      if reached.has(left.char) or reached.has(right.char) {
-        reached.extend([left.char, right.char])
-      }
-    }
-  }
-
-  reached.has(b)
-}
-
-// The positions of other owners' names whose second readings look like this one's, existing first.
-fn GlyphScene.read_alike(self, name: GlyphName) -> List<Int> {
-  var found = List<Int>()
-  for kind in [Kind.existing, :application] {
-    for at, other in @names {
-      if other.kind == kind
-          and other.owner != name.owner
-          and [name.glyph, other.glyph].all(glyph => glyph.as_read != glyph.char)
-          and @links(name.glyph.as_read, other.glyph.as_read) {
-        found.push(at)
-      }
-    }
-  }
-
-  found
-}
-
-// Whether a line of the report points to the name at this position, or to its group.
-fn GlyphScene.leads_to(self, line: Str, at: Int) -> Bool {
-  (_, some(first)) = line.cut_text(" names like ") else return line.contains(" on line {at + 1}, ")
-  @links(first.char_list()[0], @names[at].glyph.char)
-}
-
-test "a name under review leads to the first other owner's name that's read alike, just once" (
-  rows: List<(Glyph, Glyph)>,
-  names: GlyphNames,
-) {
-  // A long table would link all the glyphs.
-  scene = GlyphScene { rows: rows.first_items(each(0..4)), names }
-  texts = scene.rows.map(((left, right)) => "{left.char}{right.char}")
-  entries = List.filled_by(names.size, at => {
-    name = names[at]
-    Entry { ..existing("{name.glyph.char}", name.owner.text), kind: name.kind, line: at + 1 }
-  })
-
-  sections = report_block(entries, table_of(texts.map(text => text[..]))).sections()
-  review = sections.first_where(each => each.head == "== Needs review ==") else return
-  words = "    read another way, looks like another reading of "
-  for block in review.indented(2) {
-    var expected = block.body.filter(line => not line.starts_with(words))
-    if scene.read_alike(names[block.position()]).first() is some(at)
-        and not expected.any(line => scene.leads_to(line, at)) {
-      other = names[at]
-      kind = if other.kind == :existing { "existing name" } else { "application" }
-      expected.push(
-        "{words}{other.glyph.char} ({kind} on line {at + 1}, owner \"{other.owner.text}\")"
-      )
-    }
-
-    expect block.body == expected
-  }
-}
-
-test "however long one row is, it only makes its own listing longer" (scene: Scene) {
-  var entries = entries_of(scene.samples)
-  first = entries.first() else return
-  entries[0] = each(
-    Entry { ..first, owner: "M".repeat(1000) },
-    Entry { ..first, name: Name.read(first.name.written + "\u{ad}".repeat(1000)) },
-  )
-
-  for section in report_block(entries, generated_table(scene.rows)).sections() {
-    for name in section.indented(2) {
-      if name.position() != 0 { expect name.body.all(line => line.size < 200) }
-    }
   }
 }
