@@ -1,39 +1,36 @@
 // Reads the reviewer's CSV files. A row that can't be used fails the whole file, since a skipped
 // row could clear an application that it should have flagged.
-import csv
 import unicode
 import ./confusables { Cell, Fault, Link, Table }
+import ./csv_rows { CsvRow, InvalidRow, each_row }
 import ./display
 import ./groups { Entry, Kind }
 import ./letters { is_unfit, is_visible, small }
 import ./names { Name }
-
-pub data InvalidRow { line: Size, message: Text }
+import ./swallowed_rows
 
 pub fn read_entries(text: Str, kind: Kind) -> List<Entry> {
   var entries = List<Entry>()
-  each_row(text, "name", "owner", (name, owner_cell, line) => {
-    owner = unicode.nfc(unicode.trim(owner_cell))
-    if owner.chars.all(character => character == ' ' or not is_visible(character)) {
-      fail InvalidRow { line, message: "the owner is blank" }
-    }
-
-    if has_line_break(name) { fail swallowed_rows("name", line) }
-    if has_line_break(owner) { fail swallowed_rows("owner", line) }
-
-    entries.push(Entry { name: Name.read(name), owner, kind, line })
-  })
-
+  each_row(text, "name", "owner", row => entries.push(read_entry(row, kind)))
   entries
 }
 
-fn has_line_break(text: Str) -> Bool { text.has('\n') or text.has('\r') }
+// The order of these checks decides which of a row's faults is reported.
+fn read_entry(row: CsvRow, kind: Kind) -> Entry {
+  swallowed_rows.refuse_whole_row_in_a_cell(row)
+  name = row.first.text()
+  owner = read_owner(row.second.text(), row.line)
+  swallowed_rows.refuse_line_breaks(name, owner, row.line)
+  Entry { name: Name.read(name), owner, kind, line: row.line }
+}
 
-fn swallowed_rows(heading: Str, line: Size) -> InvalidRow {
-  InvalidRow {
-    line,
-    message: "the {heading} has a line break, so a stray quote may have swallowed rows",
+fn read_owner(text: Str, line: Size) -> Text {
+  owner = unicode.nfc(unicode.trim(text))
+  if owner.chars.all(character => character == ' ' or not is_visible(character)) {
+    fail InvalidRow { line, message: "the owner is blank" }
   }
+
+  owner
 }
 
 pub fn read_table(text: Str) -> Table {
@@ -44,12 +41,14 @@ pub fn read_table(text: Str) -> Table {
   }
 
   var links = List<Link>()
-  each_row(text, "letter", "lookalike", (left_cell, right_cell, line) => {
+  each_row(text, "letter", "lookalike", row => {
     invariant every link in links {
       could_be_in_a_name(link.left) and could_be_in_a_name(link.right)
     }
 
-    (left, right) = (read_cell(left_cell, line), read_cell(right_cell, line))
+    swallowed_rows.refuse_whole_row_in_a_cell(row)
+    line = row.line
+    (left, right) = (read_cell(row.first.text(), line), read_cell(row.second.text(), line))
     if left.size > 1 and right.size > 1 {
       fail InvalidRow { line, message: "only one cell of a row can be a sequence" }
     }
@@ -130,52 +129,4 @@ fn parse_cell(cell: Str) -> Cell? {
 fn parse_code_point(text: Str) -> Char? {
   digits = try text.upper_ascii().strip_prefix("U+")
   Char.of(try u32.of(try digits.parse_digits(16)))
-}
-
-// Passes on each row's cells from the two named columns, and the line that the row starts on.
-fn each_row(text: Str, first: Str, second: Str, handle: fn(Str, Str, Size) fails InvalidRow) {
-  {
-    // `csv.named_reader` would refuse a repeated heading even among the columns that we ignore.
-    var reader = csv.reader(text, ',')
-    header_line = if reader.next() { reader.line } else { 1 }
-    headings = reader.row.map(cell => cell.trim().lower_ascii())
-    (some(first_at), some(second_at)) = (headings.find(first), headings.find(second))
-      else fail InvalidRow {
-        line: header_line,
-        message: "the first row has to name the columns {first} and {second}",
-      }
-
-    if headings.count(heading => heading == first or heading == second) > 2 {
-      fail csv.ParseError { line: header_line, kind: :duplicate_column }
-    }
-
-    while reader.next() {
-      if reader.row.size != headings.size {
-        fail csv.ParseError { line: reader.line, kind: :wrong_cell_count }
-      }
-
-      for at in [first_at, second_at] {
-        if holds_a_whole_row(reader.row, at, first_at) {
-          fail swallowed_rows(headings[at], reader.line)
-        }
-      }
-
-      handle(reader.row[first_at].trim(), reader.row[second_at].trim(), reader.line)
-    }
-  } catch csv.ParseError(e) {
-    fail InvalidRow { line: e.line, message: "{e.kind.message()}" }
-  }
-}
-
-// A lone quote in the first or last column, such as a ditto mark, can swallow one row and leave its
-// line break at the very edge of the cell, where trimming would hide it. The dot in that row's name
-// tells it from an owner such as "Acme, Inc."
-fn holds_a_whole_row(row: [Text], at: Size, name_at: Size) -> Bool {
-  (before, some(after)) = row[at].cut('\n') else return false
-  is_a_line_of_the_file =
-    (at == 0 and after.is_blank()) or (at == row.size - 1 and before.is_blank())
-  parts = row[at].split(',').list()
-  is_a_line_of_the_file
-    and parts.size == row.size
-    and (at == name_at or parts[name_at].trim().trim_suffix(".").has('.'))
 }

@@ -5,8 +5,9 @@ import cli
 import io
 import system
 import ./brief
+import ./csv_rows { InvalidRow }
 import ./groups
-import ./inputs { InvalidRow }
+import ./inputs
 import ./report
 
 // Groups domain names that could be mistaken for one another. Exits with 1 if an application is
