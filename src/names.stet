@@ -25,7 +25,7 @@ pub type Doubt = bad_label(label: Text, problem: Problem) | name_too_long
 // Only `Name.read` makes one, so no other module can skip the round trip or drop a doubt.
 pub type Name {
   pub readonly written: Text,
-  // The decoded name, in small letters. With doubts, it's only our best reading.
+  // The decoded name, in small letters. With doubts, it's only our best guess.
   pub readonly letters: List<Char>,
   pub readonly doubts: List<Doubt>,
   // What else a name with doubts could be taken for, if that's different from `letters`.
@@ -40,7 +40,8 @@ pub fn Name.read(written: Str) -> Name {
 
   // Every label that didn't pass has a doubt, however many labels there are.
   claim every label in parts {
-    passed(label.lower_ascii()) or any doubt in result.doubts { doubt.is_about(label) }
+    (any forms: Forms { passed(label.lower_ascii(), forms) })
+      or any doubt in result.doubts { doubt.is_about(label) }
   }
 
   // A name only has doubts for a reason. Its length is only one if all its labels passed.
@@ -49,83 +50,52 @@ pub fn Name.read(written: Str) -> Name {
   }
 
   claim if result.doubts.has(:name_too_long) {
-    any lengths: List<Size> {
-      lengths.size == parts.size
-        and every at in 0..parts.size { passed_with_length(parts[at].lower_ascii(), lengths[at]) }
-        and lengths.sum() + parts.size - 1 > 253
+    any forms: List<Forms> {
+      all_passed(parts, forms) and forms.sum(each => each.encoded_length) + parts.size - 1 > 253
     }
   }
 
-  // The letters of a name with no doubts are those of all its labels, as the codec decoded them.
+  // The letters of a name with no doubts are those of all its labels, as the codec decoded them,
+  // and it fits in DNS once it's encoded.
   claim if result.doubts.is_empty() {
-    any texts: List<Text> {
-      texts.size == parts.size
-        and every at in 0..parts.size { passed_as(parts[at].lower_ascii(), texts[at]) }
-        and result.letters == letters_of(texts)
-    }
-  }
-
-  // A name with no doubts fits in DNS, once it's encoded.
-  claim if result.doubts.is_empty() {
-    any lengths: List<Size> {
-      lengths.size == parts.size
-        and every at in 0..parts.size { passed_with_length(parts[at].lower_ascii(), lengths[at]) }
-        and lengths.sum() + parts.size - 1 <= 253
+    any forms: List<Forms> {
+      all_passed(parts, forms)
+        and result.letters == letters_of(forms.map(each => each.decoded))
+        and forms.sum(each => each.encoded_length) + parts.size - 1 <= 253
     }
   }
 
   // A name that passed has no second reading, which could hold back someone else's application.
   claim if result.doubts.is_empty() { result.second_reading is none }
 
-  var labels = List<Text>(), encoded_lengths = List<Size>(), doubts = List<Doubt>()
-  for at, label in written.trim_suffix(".").split('.').list() {
-    invariant labels.size == at and encoded_lengths.size == at
-    invariant if doubts.is_empty() {
-      every done in 0..at { passed_as(parts[done].lower_ascii(), labels[done]) }
-    }
+  labels = check_labels(written.trim_suffix(".").split('.').list())
+  letters = letters_of(labels.texts)
+  var doubts = take labels.doubts
+  if doubts.is_empty() and is_too_long(labels.forms) { doubts.push(:name_too_long) }
 
-    invariant if doubts.is_empty() {
-      every done in 0..at {
-        passed_with_length(parts[done].lower_ascii(), encoded_lengths[done])
-      }
-    }
-
-    invariant every done in parts[..at] {
-      passed(done.lower_ascii()) or any doubt in doubts { doubt.is_about(done) }
-    }
-
-    // The codec only knows "xn--" in small letters, and would pass "XN--…" without decoding it.
-    reading = read_label(label.lower_ascii())
-    labels.push(reading.text)
-    encoded_lengths.push(reading.encoded_length)
-    if reading.problem is some(problem) { doubts.push(:bad_label(label, problem)) }
-  }
-
-  dots = labels.size - 1
-  if doubts.is_empty() and encoded_lengths.sum() + dots > max_name_length {
-    doubts.push(:name_too_long)
-  }
-
-  decoded = letters_of(labels)
-  if doubts.is_empty() { return Name { written, letters: decoded, doubts } }
-
-  // A stray no-break space at either end mustn't keep a label from being decoded.
-  bare = unicode.trim(written).trim_suffix(".").lower_ascii()
-  recoded = letters_of(bare.split('.').map(label => as_codec_reads(read_label(label).text)))
-  var second = undisguised(recoded)
-
-  // Both "com。" and "com.<U+2064>" are read as "com.", whose final dot is ignored like any other.
-  if second.last() == '.' and decoded.last() != '.' { _ = second.pop() }
-
-  Name {
-    written,
-    letters: decoded,
-    doubts,
-    second_reading: if second == decoded { none } else { second },
-  }
+  second_reading = if doubts.is_empty() { none } else { second_reading_of(written, letters) }
+  Name { written, letters, doubts, second_reading }
 }
 
 fn letters_of(labels: [Text]) -> List<Char> { without_case(labels.join(".")) }
+
+fn is_too_long(labels: [Forms]) -> Bool {
+  dots = labels.size - 1
+  labels.sum(each => each.encoded_length) + dots > max_name_length
+}
+
+// What else a name with doubts could be taken for, if that's different from its own letters.
+fn second_reading_of(written: Str, letters: [Char]) -> List<Char>? {
+  // A stray no-break space at either end mustn't keep a label from being decoded.
+  bare = unicode.trim(written).trim_suffix(".").lower_ascii()
+  recoded = letters_of(bare.split('.').map(label => as_codec_reads(check_label(label).text())))
+  var reading = undisguised(recoded)
+
+  // Both "com。" and "com.<U+2064>" are read as "com.", whose final dot is ignored like any other.
+  if reading.last() == '.' and letters.last() != '.' { _ = reading.pop() }
+
+  if reading == letters { none } else { reading }
+}
 
 // Even a label that's too long as it's written may have a reading, since the codec can shorten it.
 fn as_codec_reads(label: Str) -> Text {
@@ -150,26 +120,80 @@ fn undisguised(name: [Char]) -> List<Char> {
   letters
 }
 
-// Only a label that survived the round trip has an encoded length.
-data Reading { text: Text, problem: Problem?, encoded_length: Size = 0 }
+// A label that passed, as the codec decoded and encoded it.
+data Forms { decoded: Text, encoded_length: Size }
 
-fn read_label(label: Str) -> Reading {
+// A label that failed still has letters, so that it can be compared with other names.
+type CheckedLabel = passed(Forms) | failed(text: Text, problem: Problem)
+
+fn CheckedLabel.text(self) -> Str {
+  match self {
+    :passed(forms) => forms.decoded
+    :failed(text, _) => text
+  }
+}
+
+// The text of every label, the forms of those that passed, and a doubt for each of the others.
+data CheckedLabels { texts: List<Text>, forms: List<Forms>, doubts: List<Doubt> }
+
+fn check_labels(labels: [Str]) -> CheckedLabels {
+  claim every label in labels {
+    (any forms: Forms { passed(label.lower_ascii(), forms) })
+      or any doubt in result.doubts { doubt.is_about(label) }
+  }
+
+  claim every doubt in result.doubts {
+    doubt is :bad_label(label, _) and labels.has(label) and failed(label.lower_ascii())
+  }
+
+  claim if result.doubts.is_empty() {
+    result.forms.size == labels.size
+      and every at in 0..labels.size { passed(labels[at].lower_ascii(), result.forms[at]) }
+      and result.texts == result.forms.map(each => each.decoded)
+  }
+
+  var found = CheckedLabels { texts: [], forms: [], doubts: [] }
+  for at, label in labels {
+    invariant if found.doubts.is_empty() {
+      found.forms.size == at
+        and every done in 0..at { passed(labels[done].lower_ascii(), found.forms[done]) }
+        and found.texts == found.forms.map(each => each.decoded)
+    }
+
+    invariant every done in labels[..at] {
+      (any forms: Forms { passed(done.lower_ascii(), forms) })
+        or any doubt in found.doubts { doubt.is_about(done) }
+    }
+
+    // The codec only knows "xn--" in small letters, and would pass "XN--…" without decoding it.
+    checked = check_label(label.lower_ascii())
+    found.texts.push(checked.text())
+    match take checked {
+      :passed(forms) => found.forms.push(forms)
+      :failed(_, problem) => found.doubts.push(:bad_label(label, problem))
+    }
+  }
+
+  found
+}
+
+fn check_label(label: Str) -> CheckedLabel {
   // A label only passes if the codec was asked about it, and gave it back.
-  claim if result.problem is none { passed_as(label, result.text) } else { failed(label) }
-  claim if result.problem is none { passed_with_length(label, result.encoded_length) }
+  claim if result is :passed(forms) { passed(label, forms) } else { failed(label) }
 
-  if label.is_empty() { return Reading { text: label, problem: :empty } }
-  if label.char_count() > max_label_length { return Reading { text: label, problem: :too_long } }
+  if label.is_empty() { return :failed(label, :empty) }
+  if label.char_count() > max_label_length { return :failed(label, :too_long) }
 
   match Idna.round_trip(label) {
-    :refused(reason) => Reading { text: best_reading(label), problem: :refused(reason) }
+    :refused(reason) => :failed(best_decoding(label), :refused(reason))
     :completed(decoded, encoded) => {
       returned = if label.is_ascii() { encoded } else { decoded }
       if without_case(returned) != without_case(label) {
-        return Reading { text: best_reading(label), problem: :changed(returned) }
+        return :failed(best_decoding(label), :changed(returned))
       }
 
-      Reading { text: decoded, problem: missed_by_codec(decoded), encoded_length: encoded.size }
+      if missed_by_codec(decoded) is some(problem) { return :failed(decoded, problem) }
+      :passed(Forms { decoded, encoded_length: encoded.size })
     }
   }
 }
@@ -192,29 +216,20 @@ spec fn Doubt.is_about(self, label: [u8]) -> Bool {
   self is :bad_label(own, _) and own.bytes == label
 }
 
-// Whether the codec was asked about this label, and gave a good answer.
-spec fn passed(label: [u8]) -> Bool {
-  any Idna.round_trip(asked) returned answer { asked.bytes == label and is_sound(asked, answer) }
-}
-
-// The same, where that answer decoded the label as `text`.
-spec fn passed_as(label: [u8], text: Str) -> Bool {
+// Whether the codec was asked about this label, and gave a good answer with these forms.
+spec fn passed(label: [u8], forms: Forms) -> Bool {
   any Idna.round_trip(asked) returned answer {
     asked.bytes == label
       and is_sound(asked, answer)
-      and answer is :completed(decoded, _)
-      and decoded == text
+      and answer is :completed(decoded, encoded)
+      and decoded == forms.decoded
+      and encoded.size == forms.encoded_length
   }
 }
 
-// The same, where that answer encoded the label in `length` characters.
-spec fn passed_with_length(label: [u8], length: Int) -> Bool {
-  any Idna.round_trip(asked) returned answer {
-    asked.bytes == label
-      and is_sound(asked, answer)
-      and answer is :completed(_, encoded)
-      and encoded.size == length
-  }
+spec fn all_passed(labels: [[u8]], forms: [Forms]) -> Bool {
+  forms.size == labels.size
+    and every at in 0..labels.size { passed(labels[at].lower_ascii(), forms[at]) }
 }
 
 // Whether no host name could have a label of this length, or the codec gave a bad answer for it.
@@ -242,8 +257,8 @@ spec fn came_back(label: Str, decoded: Str, encoded: Str) -> Bool {
   without_case(decoded) == without_case(label)
 }
 
-// The letters of a label that failed, so that it can still be compared with other names.
-fn best_reading(label: Str) -> Text {
+// Decodes a label that failed the round trip, with none of the codec's rules.
+fn best_decoding(label: Str) -> Text {
   digits = label.strip_prefix("xn--") else return label
   Idna.decode_punycode(digits) else label
 }
