@@ -1,6 +1,7 @@
 // Writes the brief report, which has a line for each application, for a script to read.
 import ./display
-import ./groups { Entry, Group, Verdict, needs_attention }
+import ./entries { Entry }
+import ./groups { Group, Verdict, needs_attention }
 
 data Line { verdict: Verdict, application: Entry }
 

@@ -1,11 +1,6 @@
 // Groups names that have the same shape, and decides what that means for each application.
 import ./confusables { Shape, Table, shapes_match_exactly_when_linked }
-import ./names { Name }
-
-pub type Kind = application | existing
-
-// A row of the applications or of the existing names.
-pub data Entry { name: Name, owner: Text, kind: Kind, line: Size }
+import ./entries { Entry }
 
 // How much a group matters to the reviewer. The lowest rank comes first.
 pub table Standing | rank: Int {

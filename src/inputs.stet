@@ -4,7 +4,7 @@ import unicode
 import ./confusables { Cell, Fault, Link, Table }
 import ./csv_rows { CsvRow, InvalidRow, each_row }
 import ./display
-import ./groups { Entry, Kind }
+import ./entries { Entry, Kind }
 import ./letters { is_unfit, is_visible, small }
 import ./names { Name }
 import ./swallowed_rows

@@ -1,7 +1,7 @@
 // These tests run the real main, and the real codec, on a simulated machine. This file has the
 // helpers for that, and the tests of the command as a whole. command/ has a file for each subject.
 import server/scenarios { CommandResult, run_command, start_command, write_file }
-import ./groups { Entry }
+import ./entries { Entry }
 import ./samples { Row, Sample, entries_of, generated_table, model_verdict, row_texts }
 
 // The whole text of each of the three files, with its header.

@@ -1,7 +1,8 @@
 // Ties together names under review whose second readings look alike, though they may be in
 // different groups. That's only for the reviewer to see, and changes no verdict.
 import ./confusables { Shape, Table }
-import ./groups { Entry, is_read_as }
+import ./entries { Entry }
+import ./groups { is_read_as }
 
 // A name that has a second reading, and the shape of its own group.
 pub data Namesake { entry: Entry, own_shape: Shape }

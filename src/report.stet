@@ -1,7 +1,8 @@
 // Writes the reviewer's report.
 import ./confusables { Shape, Step, Table }
 import ./display
-import ./groups { Entry, Group, Kind, Standing, Verdict }
+import ./entries { Entry, Kind }
+import ./groups { Group, Standing, Verdict }
 import ./letters { small }
 import ./names { Doubt, Problem }
 import ./pieces { CutName }

@@ -1,7 +1,8 @@
 // Helpers that the tests of several modules share.
 import unicode
 import ./confusables { Link, Table }
-import ./groups { Entry, Kind, Verdict }
+import ./entries { Entry, Kind }
+import ./groups { Verdict }
 import ./names { Name }
 
 // Reads rows such as "l1" and "m,rn". The first is on line 2, below the header.

@@ -1,7 +1,8 @@
 // Reads a generated report as the reviewer would, so that the models in this folder can check it
 // against the names and the table's rows. They use none of the functions that wrote the report.
 import /src/confusables { Table }
-import /src/groups { Entry }
+import /src/entries { Entry }
+import /src/groups
 import /src/report
 
 // A line of the report, and the lines that belong to it.

@@ -1,5 +1,5 @@
 // Checks which other names an entry under "Needs review" points to, against a model.
-import /src/groups { Entry, Kind }
+import /src/entries { Entry, Kind }
 import /src/samples { Owner, applied, existing, table_of }
 import ./reader { report_block }
 

@@ -1,5 +1,6 @@
 // Checks the report's summary, sections and groups against a model of a table of single letters.
-import /src/groups { Entry, Verdict }
+import /src/entries { Entry }
+import /src/groups { Verdict }
 import /src/names { Name }
 import /src/samples {
   Letter, Row, Sample, entries_of, generated_table, model_distance, model_verdict, row_texts,
