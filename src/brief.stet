@@ -11,7 +11,7 @@ table verdict_word(verdict: Verdict) -> Str {
   :own_names_only or :no_lookalike => "clear"
 }
 
-// `groups` is the whole result of `group_by_shape`.
+// `groups` has all the groups that `group_by_shape` made.
 pub fn render(groups: [Group]) -> Text { lines_of(groups).map(line_text).join("") }
 
 fn lines_of(groups: [Group]) -> List<Line> {

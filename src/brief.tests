@@ -4,7 +4,7 @@ test "each application has one line of four fields, whatever it holds" (rows: Li
   // These line numbers are large enough to show a comma, if there were one.
   entries =
     List.filled_by(rows.size, at => Entry { ..applied(rows[at].0, rows[at].1), line: 1000 + at })
-  text = render(groups.group_by_shape(entries, table_of(["l1"])))
+  text = render(groups.group_by_shape(entries, table_of(["l1"])).groups)
   lines = text.lines()
   expect lines.size == rows.size and text.count("\n") == rows.size
   for at, line in lines {

@@ -1,6 +1,7 @@
 // Groups names that have the same shape, and decides what that means for each application.
 import ./confusables { Shape, Table, shapes_match_exactly_when_linked }
 import ./entries { Entry }
+import ./readings { ReadAlike, SecondReadings }
 
 // How much a group matters to the reviewer. The lowest rank comes first.
 pub table Standing | rank: Int {
@@ -14,18 +15,10 @@ pub type Group {
   pub readonly shape: Shape,
   pub readonly members: List<Entry>,
   pub readonly standing: Standing,
-  // Names under review whose second reading has this shape.
-  pub readonly namesakes: List<Entry>,
-  // The first namesake whose owner isn't the first one's. It saves a search for each member.
-  second_owner_at: Size?,
+  // The names under review whose second readings have this shape.
+  pub readonly read_alike: ReadAlike,
 }
   claim @members.size > 0
-  claim if @second_owner_at is some(at) {
-    at < @namesakes.size and @namesakes[at].owner != @namesakes[0].owner
-  } else {
-    not has_different_owners(@namesakes)
-  }
-
   claim (@standing != :one_owner) == has_different_owners(@members)
   claim (@standing == :contested)
     == (has_different_owners(@members) and any member in @members { member.kind == :application })
@@ -36,10 +29,10 @@ pub spec fn has_different_owners(members: [Entry]) -> Bool {
   }
 }
 
-fn Group.new(take shape: Shape, take members: List<Entry>, take namesakes: List<Entry>) -> Group {
+fn Group.new(take shape: Shape, take members: List<Entry>, take read_alike: ReadAlike) -> Group {
   proved require members.size > 0
   claim result.shape == old shape and result.members == old members
-  claim result.namesakes == old namesakes
+  claim result.read_alike == old read_alike
 
   first_owner = members[0].owner
   standing: Standing = if members.all(member => member.owner == first_owner) {
@@ -50,14 +43,7 @@ fn Group.new(take shape: Shape, take members: List<Entry>, take namesakes: List<
     :already_shared
   }
 
-  second_owner_at = find_second_owner(namesakes)
-  Group { shape, members, standing, namesakes, second_owner_at }
-}
-
-// Returns the position of the first entry whose owner isn't that of the very first.
-fn find_second_owner(entries: [Entry]) -> Size? {
-  first = try entries.first()
-  entries.find_where(entry => entry.owner != first.owner)
+  Group { shape, members, standing, read_alike }
 }
 
 fn group_by_own_shape(entries: [Entry], confusables: Table) -> Map<Shape, List<Entry>> {
@@ -79,80 +65,53 @@ fn group_by_own_shape(entries: [Entry], confusables: Table) -> Map<Shape, List<E
   by_shape
 }
 
-pub spec fn is_read_as(entry: Entry, shape: Shape, confusables: Table) -> Bool {
-  entry.name.second_reading is some(reading) and confusables.shape_of(reading) == shape
-}
-
-fn group_by_second_shape(entries: [Entry], confusables: Table) -> Map<Shape, List<Entry>> {
-  claim every entry in entries {
-    if entry.name.second_reading is some(reading) {
-      result.get(confusables.shape_of(reading)) is some(namesakes) and namesakes.has(entry)
-    }
-  }
-
-  claim every shape, namesakes in result {
-    every namesake in namesakes {
-      entries.has(namesake) and is_read_as(namesake, shape, confusables)
-    }
-  }
-
-  var by_shape = Map<Shape, List<Entry>>()
-  for entry in entries {
-    reading = entry.name.second_reading else continue
-    by_shape.get_or_insert(confusables.shape(reading), []).push(entry)
-  }
-
-  by_shape
-}
+// A second reading may have a shape that no group has, so the groups alone don't hold them all.
+pub type Grouping { pub readonly groups: List<Group>, pub readonly second_readings: SecondReadings }
 
 // Within a standing, groups are in the order of their first members. Members keep their order too.
-pub fn group_by_shape(entries: [Entry], confusables: Table) -> List<Group> {
+pub fn group_by_shape(entries: [Entry], confusables: Table) -> Grouping {
   // No name is left out.
   claim every entry in entries {
-    any group in result { group.members.has(entry) }
+    any group in result.groups { group.members.has(entry) }
   }
 
   // A group has all the names of its shape, and no others.
-  claim every group in result {
+  claim every group in result.groups {
     every entry in entries {
       if confusables.shape_of(entry.name.letters) == group.shape { group.members.has(entry) }
     }
   }
 
-  claim every group in result {
+  claim every group in result.groups {
     every member in group.members {
       entries.has(member) and confusables.shape_of(member.name.letters) == group.shape
     }
   }
 
-  // A group's namesakes are all the names whose second reading has its shape, and no others.
-  claim every group in result {
-    every entry in entries {
-      if is_read_as(entry, group.shape, confusables) { group.namesakes.has(entry) }
-    }
+  // Other owners' names are found by their second readings, for a group's shape or for any other.
+  claim every group in result.groups {
+    group.read_alike.finds_rivals(group.shape, entries, confusables)
   }
 
-  claim every group in result {
-    every namesake in group.namesakes {
-      entries.has(namesake) and is_read_as(namesake, group.shape, confusables)
-    }
+  claim every shape: Shape {
+    result.second_readings.with_shape(shape).finds_rivals(shape, entries, confusables)
   }
 
   // Groups with different owners come first.
-  claim every later in 0..result.size {
+  claim every later in 0..result.groups.size {
     every earlier in 0..later {
-      if has_different_owners(result[later].members) {
-        has_different_owners(result[earlier].members)
+      if has_different_owners(result.groups[later].members) {
+        has_different_owners(result.groups[earlier].members)
       }
     }
   }
 
   by_shape = group_by_own_shape(entries, confusables)
-  by_second_shape = group_by_second_shape(entries, confusables)
+  second_readings = SecondReadings(entries, confusables)
   var groups =
-    by_shape.map((shape, members) => Group(shape, members, by_second_shape.get(shape) else []))
+    by_shape.map((shape, members) => Group(shape, members, second_readings.with_shape(shape)))
   groups.sort_by(group => group.standing.rank)
-  groups
+  Grouping { groups, second_readings }
 }
 
 pub type Verdict = flagged | needs_review | own_names_only | no_lookalike
@@ -161,8 +120,7 @@ pub type Verdict = flagged | needs_review | own_names_only | no_lookalike
 pub fn Group.verdict(self, application: Entry) -> Verdict {
   claim (result == :needs_review)
     == (application.name.doubts.size > 0
-      or (not has_different_owners(@members)
-        and any other in @namesakes { other.owner != application.owner }))
+      or (not has_different_owners(@members) and @read_alike.rival(application.owner) is not none))
 
   // Nobody is flagged for resembling only their own names.
   claim if @members.has(application) and result == :flagged {
@@ -180,7 +138,10 @@ pub fn Group.verdict(self, application: Entry) -> Verdict {
 
   if application.name.needs_review() { return :needs_review }
   if @standing != :one_owner { return :flagged }
-  if @rival_namesake(application) is not none { return :needs_review }
+
+  // The table doesn't link the application to a name that's only read like it. So that's no reason
+  // to flag it, but it can't be cleared either.
+  if @read_alike.rival(application.owner) is not none { return :needs_review }
   if @members.size > 1 { :own_names_only } else { :no_lookalike }
 }
 
@@ -208,7 +169,7 @@ pub proof fn verdicts_follow_the_table(
   group: Group,
   application: Entry,
 ) {
-  require group_by_shape(entries, confusables).has(group) and group.members.has(application)
+  require group_by_shape(entries, confusables).groups.has(group) and group.members.has(application)
 
   spec passes = application.name.doubts.is_empty()
   spec has_rival = resembles_a_rival(application, entries, confusables)
@@ -224,19 +185,6 @@ pub proof fn verdicts_follow_the_table(
     // This is where the table's rows come in.
     shapes_match_exactly_when_linked(confusables, name, application.name.letters)
   }
-}
-
-// Someone else's name whose second reading is this application, or a lookalike of it. The table
-// doesn't link the two, so that's no reason to flag it, but it can't be cleared either.
-pub fn Group.rival_namesake(self, application: Entry) -> read Entry? {
-  claim if result is some(rival) {
-    @namesakes.has(rival) and rival.owner != application.owner
-  } else {
-    every other in @namesakes { other.owner == application.owner }
-  }
-
-  first = try @namesakes.first()
-  if first.owner != application.owner { first } else { @namesakes[try @second_owner_at] }
 }
 
 pub fn Group.application_verdicts(self) -> List<Verdict> {
@@ -276,7 +224,8 @@ pub fn Group.counterparts(self) -> List<Size> {
   claim every at in 0..result.size { result[at] == 0 or result[result[at]] == 0 }
 
   first = @members[0]
-  rival = find_second_owner(@members) else return List.filled(@members.size, 0)
+  rival = @members.find_where(member => member.owner != first.owner)
+    else return List.filled(@members.size, 0)
   @members.map(member => if member.kind == :application and member.owner == first.owner {
     rival
   } else {

@@ -4,7 +4,7 @@ import ./samples {
 }
 
 fn grouped(entries: [Entry]) -> List<Group> {
-  group_by_shape(entries, table_of(["l1", "1i", "ßβ"]))
+  group_by_shape(entries, table_of(["l1", "1i", "ßβ"])).groups
 }
 
 fn verdict_of(application: Entry, groups: [Group]) -> Verdict {
@@ -41,7 +41,7 @@ test "an existing name that fails the round trip is still protected" {
 test "a name that can't be registered is still grouped, and isn't flagged itself" {
   (unsound, sound) = each(("-a.com", "一a.com"), ("rn.".repeat(100), "m.".repeat(100)))
   entries = [applied(unsound, "Ann"), applied(sound, "Bob")]
-  groups = group_by_shape(entries, table_of(["-一", "m,rn"]))
+  groups = group_by_shape(entries, table_of(["-一", "m,rn"])).groups
   expect verdict_of(entries[0], groups) == :needs_review
   expect verdict_of(entries[1], groups) == :flagged
 }
@@ -71,7 +71,7 @@ test "different owners come first, and applications first among those" {
 
 test "verdicts match a comparison of every pair" (rows: List<Row>, samples: List<Sample>) {
   entries = entries_of(samples)
-  groups = group_by_shape(entries, generated_table(rows))
+  groups = group_by_shape(entries, generated_table(rows)).groups
   expect groups.sum(group => group.members.size) == entries.size
 
   for index, sample in samples {
@@ -137,7 +137,7 @@ test "a capital sharp s is linked like its small letter, in a name and in the ta
   expect last_verdict([existing("STRAẞE.de", "Ann"), applied("straβe.de", "Bob")]) == :flagged
 
   entries = [existing("faß.de", "Ann"), applied("fab.de", "Bob")]
-  expect verdict_of(entries[1], group_by_shape(entries, table_of(["ẞB"]))) == :flagged
+  expect verdict_of(entries[1], group_by_shape(entries, table_of(["ẞB"])).groups) == :flagged
 }
 
 test "an invisible character doesn't leave a name unprotected, though the codec keeps it" {

@@ -42,10 +42,14 @@ fn compare(options: Options) -> Outcome {
   var entries = load(options.existing, text => inputs.read_entries(text, :existing))
   entries.append(applications)
 
-  found = groups.group_by_shape(entries, confusables)
+  grouping = groups.group_by_shape(entries, confusables)
   Outcome {
-    report: if options.brief { brief.render(found) } else { report.render(found, confusables) },
-    needs_attention: groups.needs_attention(found),
+    report: if options.brief {
+      brief.render(grouping.groups)
+    } else {
+      report.render(grouping, confusables)
+    },
+    needs_attention: groups.needs_attention(grouping.groups),
   }
 }
 

@@ -2,11 +2,10 @@
 import ./confusables { Shape, Step, Table }
 import ./display
 import ./entries { Entry, Kind }
-import ./groups { Group, Standing, Verdict }
+import ./groups { Group, Grouping, Standing, Verdict }
 import ./letters { small }
 import ./names { Doubt, Problem }
 import ./pieces { CutName }
-import ./readings { SecondReadings }
 
 table verdict_words(verdict: Verdict) -> Str {
   :flagged        => "FLAGGED: could pass for someone else's name"
@@ -26,12 +25,13 @@ table kind_words(kind: Kind) -> Str {
   :existing    => "existing name"
 }
 
-// `groups` is the whole result of `group_by_shape`, for the same table.
-pub fn render(groups: [Group], confusables: Table) -> Text {
+// `confusables` is the table that the names were grouped by.
+pub fn render(grouping: Grouping, confusables: Table) -> Text {
+  groups = grouping.groups
   summary(groups)
     + group_section(groups, :contested, confusables)
     + group_section(groups, :already_shared, confusables)
-    + review_section(groups, confusables)
+    + review_section(grouping, confusables)
     + group_section(groups, :one_owner, confusables)
     + no_lookalike_section(groups)
 }
@@ -187,15 +187,13 @@ fn entries_where(groups: [Group], is_chosen: fn(Group, Entry) -> Bool) -> List<E
   chosen.sorted_by(entry => (Int(entry.kind), entry.line))
 }
 
-fn review_section(groups: [Group], confusables: Table) -> Text {
+fn review_section(grouping: Grouping, confusables: Table) -> Text {
+  groups = grouping.groups
   doubtful = entries_where(groups, (group, member) => shown_verdict(group, member) == :needs_review)
   if doubtful.is_empty() { return "" }
 
   var positions = Map<Shape, Size>()
   for position, group in groups { positions[group.shape] = position }
-
-  existing_first = doubtful.sorted_by(entry => entry.kind != :existing)
-  second_readings = SecondReadings(existing_first, confusables)
 
   var body = "{review_advice}\n"
   for entry in doubtful {
@@ -204,9 +202,8 @@ fn review_section(groups: [Group], confusables: Table) -> Text {
 
     own_group = groups[positions[confusables.shape(entry.name.letters)]]
     if own_group.members.size > 1 { body.add("    is in the {group_title(own_group)}\n") }
-    namesake = own_group.rival_namesake(entry)
-    if namesake is some(other) {
-      body.add("    looks like another reading of {reference(other)}\n")
+    if own_group.read_alike.rival(entry.owner) is some(other) {
+      body.add("    looks like another reading of {reference(other.entry)}\n")
     }
 
     // A reader, or software that follows other rules, could take the name for this one.
@@ -216,10 +213,10 @@ fn review_section(groups: [Group], confusables: Table) -> Text {
       body.add("    read another way, looks like {group_reference(groups[position])}\n")
     }
 
-    rival = second_readings.rival(second_shape, entry.owner) else continue
+    rival = grouping.second_readings.with_shape(second_shape).rival(entry.owner) else continue
     is_pointed_to = rival.own_shape == own_group.shape
       or rival.own_shape == second_shape
-      or (namesake is some(other) and place(other) == place(rival.entry))
+      or second_shape == own_group.shape
     if not is_pointed_to {
       body.add("    read another way, looks like another reading of {reference(rival.entry)}\n")
     }

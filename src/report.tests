@@ -138,11 +138,16 @@ test "an entry that already leads to the first name that's read alike isn't show
   expect report.ends_with("another reading of ßl.de (application on line 1, owner \"Ann\")\n")
 }
 
-test "pointing to one name that's read alike doesn't hide an existing one, which comes first" {
+test "an application that's read alike doesn't hide an existing name, which comes first" {
   entries = [existing("ｏ", "Ann"), applied("ᵒ", "Bob"), existing("ᵒ", "Bob")]
   confusables = table_of(["ｏo"])
   report = render(groups.group_by_shape(entries, confusables), confusables)
-  expect report.contains("another way, looks like another reading of ᵒ (existing name on line ")
+  expect report.contains("""
+        label "ｏ" came back from the codec as "o"
+        looks like another reading of ᵒ (existing name on line 0, owner "Bob")
+
+
+    """)
 }
 
 test "an existing name that fails the round trip is listed for review" {
