@@ -1,8 +1,9 @@
 // Writes the reviewer's report.
-import ./confusables { Shape, Step, Table }
+import ./confusables { Step, Table }
 import ./display
 import ./entries { Entry, Kind }
 import ./groups { Group, Grouping, Standing, Verdict }
+import ./leads { Lead, LeadFinder }
 import ./letters { small }
 import ./names { Doubt, Problem }
 import ./pieces { CutName }
@@ -188,41 +189,29 @@ fn entries_where(groups: [Group], is_chosen: fn(Group, Entry) -> Bool) -> List<E
 }
 
 fn review_section(grouping: Grouping, confusables: Table) -> Text {
-  groups = grouping.groups
-  doubtful = entries_where(groups, (group, member) => shown_verdict(group, member) == :needs_review)
+  doubtful =
+    entries_where(grouping.groups, (group, member) => shown_verdict(group, member) == :needs_review)
   if doubtful.is_empty() { return "" }
 
-  var positions = Map<Shape, Size>()
-  for position, group in groups { positions[group.shape] = position }
-
+  finder = LeadFinder(grouping, confusables)
   var body = "{review_advice}\n"
   for entry in doubtful {
     body.add("\n  {display.name(entry.name.letters)}\n    {origin(entry)}\n")
     for doubt in entry.name.doubts { body.add("    {doubt_words(doubt)}\n") }
-
-    own_group = groups[positions[confusables.shape(entry.name.letters)]]
-    if own_group.members.size > 1 { body.add("    is in the {group_title(own_group)}\n") }
-    if own_group.read_alike.rival(entry.owner) is some(other) {
-      body.add("    looks like another reading of {reference(other.entry)}\n")
-    }
-
-    // A reader, or software that follows other rules, could take the name for this one.
-    second_reading = entry.name.second_reading else continue
-    second_shape = confusables.shape(second_reading)
-    if second_shape != own_group.shape and positions.get(second_shape) is some(position) {
-      body.add("    read another way, looks like {group_reference(groups[position])}\n")
-    }
-
-    rival = grouping.second_readings.with_shape(second_shape).rival(entry.owner) else continue
-    is_pointed_to = rival.own_shape == own_group.shape
-      or rival.own_shape == second_shape
-      or second_shape == own_group.shape
-    if not is_pointed_to {
-      body.add("    read another way, looks like another reading of {reference(rival.entry)}\n")
-    }
+    for lead in finder.leads(entry) { body.add("    {lead_words(lead)}\n") }
   }
 
   section("Needs review", body)
+}
+
+fn lead_words(lead: Lead) -> Text {
+  match lead {
+    :name_like_group(group) => "is in the {group_title(group)}"
+    :name_like_second_reading(other) => "looks like another reading of {reference(other)}"
+    :second_reading_like_group(group) => "read another way, looks like {group_reference(group)}"
+    :second_readings_alike(other) =>
+      "read another way, looks like another reading of {reference(other)}"
+  }
 }
 
 // A name that's alone has no group in the report to point to.
