@@ -45,8 +45,6 @@ These are the ones that neither SPEC.md nor README.md gives.
 - A combining mark is stray unless it's of the same script as the nearest character before it in its
   decoded label that isn't a mark. A mark of no one script, such as U+0307 or an Arabic vowel sign, is
   always stray, and so is one that begins a label. The report names a label's first.
-- Invisible characters are those that are ignorable, unprintable or drawn as a blank. That includes
-  private and unassigned code points, and not the plain space.
 - A blank name, an empty label or one of over 63 characters goes to review. Its second reading
   still holds back another owner's application.
 - A label gets one reason for review. Its length and the round trip come first, then a character that

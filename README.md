@@ -1,51 +1,58 @@
 # Lookalike domain name grouper
 
-Shows a registrar's reviewer which of today's applications could pass for someone else's name, and
-which letters make them look alike. Python's `encodings.idna` decodes each label and encodes it
-again. Your table's letters are merged by union-find, those with a sequence, such as rn for m, are
-spelled out, and names with the same shape form a group.
+This command is for an abuse reviewer at a domain registrar. It shows you which of today's applications
+could pass for someone else's name, and which letters make them look alike. You give it the
+applications, the existing names with their owners, and a table of confusable letters.
 
-## Running it
-Building needs Python 3.11 or later and a C compiler. Ship the whole of out/, which has its own Python.
+Each application gets one of three verdicts:
+- It's **flagged** if there's no doubt how to read it, and your table links it to another owner's name,
+  even through a chain of letters.
+- It **needs review** if the program can't be sure how to read it, or if it only looks like another
+  reading of someone else's name. That's no sign of fraud.
+- Otherwise it's **clear**. Nobody is flagged for resembling only their own names.
+
+## An example
+Building needs Stet, Python 3.11 or later and a C compiler. This command builds the program. To use it
+on another machine, copy the whole of out/, which has its own Python.
 
     stet release -o out/lookalikes
+
+Today's applications are in example/applications.csv:
+
+    name,owner
+    xn--pypai-4ve.com,Mallory
+    ma11.com,Mall Ltd
+    xn--strae-oqa.de,Jo
+    bücher.de,Kim
+
+The existing names are in example/existing.csv:
+
+    name,owner
+    paypal.com,PayPal
+    mall.com,Mall Ltd
+    strasse.de,Stadtplan GmbH
+
+The table is confusables.csv. This example only needs its first five lines:
+
+    letter,lookalike,note
+    o,0,digit zero
+    l,1,digit one
+    l,I,latin capital letter i
+    a,а,cyrillic small letter a
+
+Give the program the three files, in that order:
+
     out/lookalikes example/applications.csv example/existing.csv confusables.csv
 
-The three files are CSV in UTF-8, with a header row. Other columns are ignored. A damaged row stops the
-run, with its file and line. So does a line break inside a name or an owner, since two stray quotes
-make one cell of all the rows between them. Tabs and line breaks around a cell are ignored, unless the
-cell then reads as a whole row, as ditto marks can make it (see NOTES.md).
+It prints this report, and exits with 1:
 
-| File | Columns | |
-|-|-|-|
-| Applications | `name`, `owner` | Write a name in Unicode or as `xn--…`. Owners are compared and shown in NFC, so ü may be one character or two. |
-| Existing names | `name`, `owner` | The same. |
-| Table | `letter`, `lookalike` | Each is one character, or a code point such as `U+0430`. One of the two may be a sequence of two to four, such as `rn` or `U+0072 U+006E`. A cell that begins with `U+` or `u+` is always code points. |
+    Compared 4 applications and 3 existing names. Of the applications:
+          1 FLAGGED: could pass for someone else's name
+          1 NEEDS REVIEW: not cleared, and not accused
+          1 clear: only resembles its owner's names
+          1 clear: resembles no other name
 
-confusables.csv is a small starter table for you to extend. **A name is only as clear as your table
-is complete.** Each row works both ways, and a capital stands for its small letter. Rows are used
-anywhere in a name and any number of times, so `d,cl` and `l,1` link d to c1, and `w,vv` links vw to wv.
-
-A table is refused, with the lines of one fault, if:
-- Today's normalizing (NFKC) would change a cell, as with the micro sign, or ё written as
-  `U+0435 U+0308`. Such a row would protect nothing, so you're given the code points that it would become.
-- A cell is one character that a host name can't hold, such as the `?` that saving in the wrong encoding
-  leaves. A lone dot is allowed.
-- A sequence holds a dot, or a character that doesn't belong in a host name.
-- A letter has two sequences that single-letter rows don't link letter for letter. `m,rn` with `m,nn`
-  is refused, but `d,cl` with `d,c1` and `l,1` is fine.
-- A letter inside a sequence has a sequence itself, as with `m,rn` and `n,ri`.
-
-A letter also has the sequences of all that single-letter rows link it to, so `w,vv` with `v,w` is
-refused too. The order of rows doesn't matter.
-
-The exit code is 0 if every application is clear, 1 if one is flagged or needs review, 2 if an
-argument or a file can't be used, and 3 if the report couldn't be written.
-
-## The report
-After a summary come the groups with different owners, the names that need review, the groups with
-one owner, and the applications with no lookalike. Brackets mark the pieces that differ, and each
-has its chain of table rows:
+    == Different owners ==
 
     A group of 2 names like paypal.com
       p[a]ypa[l].com
@@ -59,7 +66,43 @@ has its chain of table rows:
           letter 6 is i (U+0069 Latin)
             like l (U+006C Latin), by table line 4, which pairs l with I
 
-With a sequence, a piece may be several letters. Each line of its chain shows what one row changes:
+    == Needs review ==
+    These names couldn't be confirmed, which is no sign of fraud. The codec follows the naming rules
+    of 2003, so it fails some names that are valid today.
+
+      straße.de
+        application on line 4, owner "Jo", written xn--strae-oqa.de
+        label "xn--strae-oqa" was refused by the codec: "IDNA does not round-trip"
+        read another way, looks like strasse.de (existing name on line 4, owner "Stadtplan GmbH")
+
+    == One owner ==
+
+    A group of 2 names like mall.com
+      ma[l][l].com
+        existing name on line 3, owner "Mall Ltd"
+      ma[1][1].com
+        application on line 3, owner "Mall Ltd"
+        clear: only resembles its owner's names
+        compared with mall.com, owner "Mall Ltd":
+          letter 3 is 1 (U+0031)
+            like l (U+006C Latin), by table line 3
+          letter 4 is 1 (U+0031)
+            like l (U+006C Latin), by table line 3
+
+    == Applications with no lookalike ==
+      bücher.de
+        application on line 5, owner "Kim"
+
+The exit code is 0 if every application is clear, 1 if one is flagged or needs review, 2 if an
+argument or a file can't be used, and 3 if the report couldn't be written.
+
+## Reading the report
+After a summary come the groups with different owners, the names that need review, the groups with
+one owner, and the applications with no lookalike. Brackets mark the pieces that differ, and each
+piece has a chain of your table's rows that leads to the other name.
+
+If your table pairs a letter with a sequence, such as d with cl, a piece may be several letters. Each
+line of its chain then shows what one row changes:
 
       [c1]ropbox.com
         application on line 2, owner "Mallory"
@@ -69,26 +112,25 @@ With a sequence, a piece may be several letters. Each line of its chain shows wh
             1 (U+0031) is like l (U+006C Latin), by table line 3
             cl (U+0063 Latin, U+006C Latin) is like d (U+0064 Latin), by table line 48
 
-A name that fails the round trip is neither cleared nor flagged. The codec follows the rules of 2003,
-so it fails some names that are valid today:
+### Why a name needs review
+A name's *labels* are the parts between its dots. Python's codec, `encodings.idna`, decodes each label
+and encodes it again, and the label has to come back the same, apart from letter case. That's the
+*round trip*. A name goes to review, and is neither cleared nor flagged, for any of these reasons:
+- It fails the round trip. The codec follows the rules of 2003, so it fails some names that are valid
+  today, such as straße.de.
+- It has a character that a host name can't hold.
+- Today's normalizing (NFKC) would change it, as with ᵖaypal.com.
+- It has a stray mark, which is a combining mark that doesn't belong to its letter, such as a Khmer
+  sign on a Latin l.
+- It can't be registered, because a label is empty or too long, a decoded label begins or ends with a
+  hyphen, or the encoded name has over 253 characters, not counting a final dot.
 
-      straße.de
-        application on line 4, owner "Jo", written xn--strae-oqa.de
-        label "xn--strae-oqa" was refused by the codec: "IDNA does not round-trip"
-        read another way, looks like strasse.de (existing name on line 4, owner "Stadtplan GmbH")
+*A character that a host name can't hold* is any ASCII character other than a letter, a digit or a
+hyphen, such as a space, `_` or `?`. A dot can only stand between labels. Outside ASCII, it's any
+*invisible* character, which is one that's ignorable, unprintable or drawn as a blank. Private and
+unassigned code points count as invisible, and so does every space but the plain one.
 
-A name that passes the round trip goes to review too if it has a character that a host name can't
-hold, if today's normalizing (NFKC) would change it, as with ᵖaypal.com, or if it has a stray mark:
-
-      paypal្.com
-        application on line 2, owner "Mallory"
-        label "paypal្" has U+17D2, a mark that doesn't belong to its letter
-        read another way, looks like paypal.com (existing name on line 2, owner "PayPal")
-
-So does a name that can't be registered, because a decoded label begins or ends with a hyphen, or
-because the encoded name has over 253 characters, not counting a final dot.
-
-Each of those names is still grouped by its own letters. It also has a second reading, which is the
+A name under review is still grouped by its own letters. It also has a *second reading*, which is the
 codec's with no invisible characters, styled letters or stray marks. Someone else's application that
 looks like that reading goes to review, as strasse.de does for straße.de. NOTES.md has the exact rules.
 
@@ -99,9 +141,6 @@ the first such name of another owner, unless it already points to that name or t
         application on line 2, owner "Mallory"
         label "grossstraße" came back from the codec as "grossstrasse"
         read another way, looks like another reading of großstraße.de (existing name on line 2, owner "Stadtplan")
-
-Comparing 50,000 applications with a million names takes about 20 seconds and 1 GB of memory, if they're
-ASCII. Internationalized names take many times as long, much of it in Python's codec.
 
 ## The brief report
 With `--brief`, before or after the three files, there's one line for each application, in the order
@@ -125,6 +164,47 @@ So that nobody can forge a line, a tab or another character that's unsafe to pri
 shown as its code point, such as `<U+0009>`. The line number still finds that row. Nothing is quoted,
 and a field may hold a `"`, so have your script split each line at its tabs, and not read it as CSV.
 
+## Writing the files
+The three files are CSV in UTF-8, with a header row. Columns other than these are ignored.
+
+| File | Columns | What they hold |
+|-|-|-|
+| Applications and existing names | `name`, `owner` | Write a name in Unicode or as `xn--…`. Owners are compared and shown in NFC, so ü may be one character or two. |
+| Table | `letter`, `lookalike` | Each is one character, or a code point such as `U+0430`. One of the two may be a sequence of two to four, such as `rn` or `U+0072 U+006E`. A cell that begins with `U+` or `u+` is always code points. |
+
+A file with only its header is accepted, with no warning. So check that an export isn't empty, since
+an application can't be flagged for a name or a row that isn't there.
+
+Spaces, tabs and line breaks around a cell's text are ignored. But if the cell has quotes, they have
+to be its first and last characters. A space outside them, as in `a.com, "Ann"`, makes a damaged row.
+
+A damaged row stops the run, with its file and line. So does a line break inside a name or an owner,
+since two stray quotes make one cell of all the rows between them. A cell that reads as a whole row
+stops it too. For example, the rows `b.com,"` and `c.com,"`, with ditto marks, are CSV for just one row.
+
+### The table
+confusables.csv is a small starter table for you to extend. **A name is only as clear as your table
+is complete.** Each row works both ways, and a capital stands for its small letter. Rows are used
+anywhere in a name and any number of times, so `d,cl` and `l,1` link d to c1, and `w,vv` links vw to wv.
+The order of rows doesn't matter.
+
+A table is refused, with the lines of one fault, in any of these cases:
+- Today's normalizing (NFKC) would change a cell, as with the micro sign, or ё written as
+  `U+0435 U+0308`. Such a row would protect nothing, so you're given the code points that it would become.
+- A cell is one character that a host name can't hold, such as the `?` that saving in the wrong encoding
+  leaves. A lone dot is allowed.
+- A sequence holds a dot, or a character that a host name can't hold.
+- A letter has two sequences that single-letter rows don't link letter for letter. `m,rn` with `m,nn`
+  is refused, but `d,cl` with `d,c1` and `l,1` is fine.
+- A letter inside a sequence has a sequence itself, as with `m,rn` and `n,ri`.
+
+A letter also has the sequences of all that single-letter rows link it to, so `w,vv` with `v,w` is
+refused too.
+
+## Speed
+Comparing 50,000 applications with a million names takes about 20 seconds and 1 GB of memory, if they're
+ASCII. Internationalized names take many times as long, much of it in Python's codec.
+
 ## Limits
 - Other columns, such as a note, may hold line breaks. So two stray quotes there can still swallow the
   rows between them, with no warning.
@@ -145,14 +225,18 @@ and a field may hold a `"`, so have your script split each line at its tabs, and
 - A real owner's application is flagged when a stranger applies for a lookalike too, even one that's
   under review, so that you look at both.
 
-## What's proved
+## What's proved and what's only tested
 The proofs cover the decisions: the groups, the verdicts and what goes in brackets. Reading your
 files and printing those decisions are only tested. Two names are *linked* if your table's rows,
 sequences included, can turn one into the other.
 
-- No accepted table has a cell with either of the first two faults above. Once a cell's characters are
-  read, it's refused for those and for nothing else.
-- Once its rows are read, a table is refused exactly when a sequence has one of the other three faults.
+### What's proved
+- No accepted table has a cell that NFKC would change, as it's written or in small letters. Nor does it
+  have a cell that's one character that a host name can't hold, other than a dot. Once a cell's
+  characters are read, the check of that cell alone refuses it for nothing else.
+- Once its rows are read, a table is refused exactly when a sequence holds a dot or a character that a
+  host name can't, a letter has two sequences that aren't linked letter for letter, or a letter inside
+  a sequence has one itself.
 - Every name is in a group, with all the names that it's linked to and no others.
 - A name *passes* only if the codec gave back every one of its labels, apart from letter case, the
   encoded name has at most 253 characters, and no decoded label has a stray mark, a hyphen at either
@@ -177,25 +261,45 @@ sequences included, can turn one into the other.
   with the verdict that the full report is written from. Some line isn't `clear` exactly when that
   same check chooses exit code 1.
 
-**Checked on every call:** each chain that's shown leads from one piece to the other by rows of your
+### What's checked on every call
+Each chain that's shown leads from one piece to the other by rows of your
 table. The steps between single letters are checked, and if one were wrong, the program would stop
 with no report. It's proved that they join the steps with sequences into a whole chain.
 
-**Only tested:**
-- The report's text. Generated reports are read back, and their marks, chains, verdicts, counts and
-  sections are checked against a slow model. That also checks that a chain of single letters is as
-  short as it can be. Examples check the order of a longer piece's chain.
-- The brief report's text, and that each row gets just one line. It's compared with the slow model's
-  on generated files.
-- Which fault and which lines a refused file is shown.
-- Escaping names and owners, so that they can't forge or hide a part of the report. The lists of
-  blank symbols and of lookalike quotes are made by hand, and may miss some. Two apostrophes in an
-  owner can still pass for a double quote.
-- Reading the files, including owners in NFC, and the exit codes. Generated files are run through
-  the command. Pairs of stray quotes are tried among the names and owners, to see that no row vanishes.
-- The Python code that calls the codec, and which reason is shown for a name under review.
-- That a disguised name holds back a stranger's application for the plain one. Generated disguises
-  are tried, and "Limits" has some that get through.
-- What counts as letter case, as a combining mark or as a character that a host name can't hold, and
-  joining labels with dots. The proofs share those definitions with the code, and take NFKC and
-  scripts from Stet's library, which has Unicode 17.
+### What's only tested
+- The report's text is tested by reading generated reports back, and checking their marks, chains,
+  verdicts, counts and sections against a slow model. That also checks that a chain of single letters
+  is as short as it can be. Examples check the order of a longer piece's chain.
+- The brief report's text is compared with the slow model's on generated files, which also checks that
+  each row gets just one line.
+- Tests check which fault and which lines you're shown when a file is refused.
+- Tests check that names and owners are escaped, so that they can't forge or hide a part of the report.
+  The lists of blank symbols and of lookalike quotes are made by hand, and may miss some. Two
+  apostrophes in an owner can still pass for a double quote.
+- Reading the files, including owners in NFC, and the exit codes are tested by running examples and
+  generated files through the command. Pairs of stray quotes are tried among the names and owners, to
+  see that no row vanishes.
+- Tests check the Python code that calls the codec, and which reason is shown for a name under review.
+- Generated disguises test that a disguised name holds back a stranger's application for the plain one.
+  "Limits" has some that get through.
+- The proofs share some definitions with the code, so those are only tested. They are letter case, a
+  combining mark, a character that a host name can't hold, and joining labels with dots. NFKC and
+  scripts come from Stet's library, which has Unicode 17.
+
+## Changing the program
+The code is in src/, and a run goes through it in this order:
+1. inputs.stet reads the files, with csv_rows.stet and swallowed_rows.stet.
+2. names.stet checks each name's labels, and asks idna.py for the round trip.
+3. confusables.stet reduces each name to a *shape*. It spells out the letters that have sequences, and
+   merges the table's single letters by union-find.
+4. groups.stet groups the names that have one shape, and decides the verdicts. readings.stet finds other
+   owners' names by their second readings.
+5. brief.stet or report.stet writes the report. For the full one, pieces.stet decides what goes in
+   brackets, and leads.stet decides what an entry under review points to.
+
+A module's tests are beside it. src/command/ has more tests of the whole command, src/report_models/
+checks generated reports against slow models, and test/ runs the built program on large files.
+NOTES.md has the rules that a change has to keep. These two commands run all the checks:
+
+    stet prove --thorough
+    stet test --thorough --scripts

@@ -55,6 +55,30 @@ pub fn expect_refusal(files: Files, message: Str) {
   })
 }
 
+const readme: Str = embed "../README.md"
+const example_applications: Str = embed "../example/applications.csv"
+const example_existing: Str = embed "../example/existing.csv"
+const starter_table: Str = embed "../confusables.csv"
+
+fn readme_shows(text: Str) -> Bool {
+  indented = text.lines().map(line => if line.is_empty() { "" } else { "    {line}" })
+  not text.is_empty() and readme.contains("\n\n{indented.join("\n")}\n\n")
+}
+
+test "the example in README.md runs as shown" with scenarios {
+  files = Files {
+    applications: example_applications,
+    existing: example_existing,
+    confusables: starter_table,
+  }
+
+  expect readme_shows(files.applications) and readme_shows(files.existing)
+  expect readme_shows(starter_table.lines().first_items(5).join("\n"))
+
+  run = run_on(files, each("new old table", "--brief new old table"))
+  expect run.exit_code == 1 and readme_shows(run.stdout)
+}
+
 test "the exit code says whether an application needs attention" with scenarios {
   (applications, exit_code) = each(
     ("", 0),
