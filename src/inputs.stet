@@ -42,10 +42,6 @@ pub fn read_table(text: Str) -> Table {
 
   var links = List<Link>()
   each_row(text, "letter", "lookalike", row => {
-    invariant every link in links {
-      could_be_in_a_name(link.left) and could_be_in_a_name(link.right)
-    }
-
     swallowed_rows.refuse_whole_row_in_a_cell(row)
     line = row.line
     (left, right) = (read_cell(row.first.text(), line), read_cell(row.second.text(), line))

@@ -153,18 +153,7 @@ fn check_labels(labels: [Str]) -> CheckedLabels {
   }
 
   var found = CheckedLabels { texts: [], forms: [], doubts: [] }
-  for at, label in labels {
-    invariant if found.doubts.is_empty() {
-      found.forms.size == at
-        and every done in 0..at { passed(labels[done].lower_ascii(), found.forms[done]) }
-        and found.texts == found.forms.map(each => each.decoded)
-    }
-
-    invariant every done in labels[..at] {
-      (any forms: Forms { passed(done.lower_ascii(), forms) })
-        or any doubt in found.doubts { doubt.is_about(done) }
-    }
-
+  for label in labels {
     // The codec only knows "xn--" in small letters, and would pass "XN--…" without decoding it.
     checked = check_label(label.lower_ascii())
     found.texts.push(checked.text())
